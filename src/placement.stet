@@ -17,6 +17,7 @@ pub type Verdict =
   | ambiguous(Span)     // It's new, and could be on any of these floors.
   | counts_conflict     // It's new, and there are more boards than floors.
   | neighbors_conflict  // It's new, and what the others remember leaves it no floor.
+  | disputed(Span)      // It remembers a floor that can't be confirmed, and is within this span.
 
 // Returns the floors that leave room for the boards counted below and above the one at `at`.
 fn Roll.counted_span(self, at: Size) -> Span {
@@ -35,14 +36,61 @@ fn Roll.possible_span(self, known: [Size?], at: Size) -> Span {
   span
 }
 
+// Returns the memories as they'd be if the boards that have one were put back in order.
+pub fn Roll.in_order(self) -> List<Size?> {
+  var descending = @memories.filter_map(memory => memory).sorted().reversed()
+  @memories.map(memory => if memory is none { none } else { descending.pop() })
+}
+
+// Returns the memories that others may rely on. Swaps only move the remembered floors about, so a
+// board that sorting would leave alone is at home. Of two that remember one floor, neither is
+// known.
+fn Roll.known_floors(self) -> List<Size?> {
+  var known = @in_order(), holders = Map<Size, Int>()
+  for memory in @memories {
+    if memory is some(floor) { holders.increment(floor) }
+  }
+
+  for at, memory in @memories {
+    is_known = memory is some(floor) and known[at] == memory and holders.get(floor) == 1
+    if not is_known { known[at] = none }
+  }
+
+  known
+}
+
+fn Roll.decide_new(self, known: [Size?], at: Size) -> Verdict {
+  if @memories.size > @floor_count { return :counts_conflict }
+  span = @possible_span(known, at)
+  if span.is_empty() { return :neighbors_conflict }
+  if span.low < span.high { return :ambiguous(span) }
+
+  // A board that's out of order may still be the one that belongs there.
+  floor = Size(span.low)
+  if @memories.has(floor) { :neighbors_conflict } else { :serves(floor) }
+}
+
+fn Roll.decide_remembering(self, known: [Size?], at: Size, floor: Size) -> Verdict {
+  counted = @counted_span(at)
+  possible = @possible_span(known, at)
+
+  // Counts that contradict each other say nothing, so one extra board doesn't stop the whole shaft.
+  fits_counts = if counted.is_empty() { floor < @floor_count } else { counted.has(floor) }
+  span = if possible.is_empty() { counted } else { possible }
+  if (known[at] is not none and fits_counts) or span.is_only(floor) {
+    :serves(floor)
+  } else {
+    :disputed(span)
+  }
+}
+
 // Decides for the board at position `at` of the roll.
 pub fn Roll.decide(self, at: Size) -> Verdict {
   require at < @memories.size
 
-  if @memories[at] is some(floor) { return :serves(floor) }
-  if @memories.size > @floor_count { return :counts_conflict }
-  span = @possible_span(@memories, at)
-  if span.is_empty() { return :neighbors_conflict }
-  if span.low < span.high { return :ambiguous(span) }
-  :serves(span.low)
+  known = @known_floors()
+  match @memories[at] {
+    some(floor) => @decide_remembering(known, at, floor)
+    none => @decide_new(known, at)
+  }
 }

@@ -34,3 +34,91 @@ test "neighbors that leave no room are a conflict" {
   expect verdicts(5, "0?14")[1] == :neighbors_conflict
   expect verdicts(4, "02?3")[2] == :neighbors_conflict
 }
+
+test "swapped boards serve nothing, and a new board between them still finds its floor" {
+  expect verdicts(5, "03?14")
+    == [:serves(0), :disputed(between(1, 1)), :serves(2), :disputed(between(3, 3)), :serves(4)]
+}
+
+test "a swapped board isn't a known neighbor" {
+  // Trusting the 3 or the 2 would put the new board on 4, though it may be on 3.
+  expect verdicts(6, "032?5")[3] == :ambiguous(between(3, 4))
+}
+
+test "a second-hand board doesn't unseat the one that belongs on its floor" {
+  expect verdicts(6, "03234")
+    == [:serves(0), :disputed(between(1, 1)), :serves(2), :serves(3), :serves(4)]
+}
+
+test "neither of two boards serves a floor that either could be on" {
+  expect verdicts(4, "11") == [:disputed(between(0, 2)), :disputed(between(1, 3))]
+}
+
+test "a new board doesn't take a floor that another remembers" {
+  expect verdicts(4, "0?21")[1] == :neighbors_conflict
+}
+
+test "a floor that isn't in the list is never served" {
+  expect verdicts(2, "07")[1] == :disputed(between(1, 1))
+  expect verdicts(1, "07")[1] is :disputed(_)
+}
+
+// Returns every way to put this many boards on different floors, in order.
+fn layouts(floor_count: Size, board_count: Size) -> List<List<Size>> {
+  if board_count == 0 { return [[]] }
+  if floor_count == 0 { return [] }
+  top = floor_count - 1
+  layouts(top, board_count) + layouts(top, board_count - 1).map(below => below + [top])
+}
+
+// Returns the landings whose bit is set.
+fn landings_in(bits: Int) -> List<Size> {
+  List.filled_by(6, floor => Size(floor)).filter(floor => ((bits >> floor) & 1) == 1)
+}
+
+test "in every shaft of six floors, a new board gets just the floors that some layout gives it" {
+  for fitted in 1..64 {
+    actual = landings_in(fitted)
+    for blank in 0..(1 << actual.size) {
+      memories: List<Size?> =
+        List.filled_by(actual.size, at => if ((blank >> at) & 1) == 1 { none } else { actual[at] })
+      possible = layouts(6, actual.size).filter(layout => {
+        every at, memory in memories { memory is none or memory == layout[at] }
+      })
+
+      for at in 0..actual.size {
+        floors = Set.of(possible.map(layout => layout[at])).keys().sorted()
+        expected: Verdict = match floors {
+          [floor] => :serves(floor)
+          else => :ambiguous(between(floors[0], floors[floors.size - 1]))
+        }
+
+        expect Roll { floor_count: 6, memories }.decide(at) == expected
+      }
+    }
+  }
+}
+
+type Position = Int where 0 <= it < 6
+
+test "however the remembering boards are shuffled, none serves a wrong floor" (
+  bypassed: List<Position>,
+  blank: List<Position>,
+  swaps: List<(Position, Position)>,
+) {
+  actual = landings_in(63).filter(floor => not bypassed.first_items(2).has(floor))
+  var memories: List<Size?> =
+    actual.map(floor => if blank.first_items(2).has(floor) { none } else { floor })
+  for (first, second) in swaps {
+    a = first % actual.size
+    b = second % actual.size
+    if memories[a] is not none and memories[b] is not none { memories.swap(a, b) }
+  }
+
+  for at, floor in actual {
+    verdict = Roll { floor_count: 6, memories }.decide(at)
+    if verdict is :serves(served) { expect served == floor }
+    if verdict is :disputed(span) { expect span.has(floor) }
+    if memories[at] is some(remembered) { expect (verdict is :serves(_)) == (remembered == floor) }
+  }
+}
