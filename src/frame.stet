@@ -1,0 +1,40 @@
+// What a node says to its neighbor, and how that's written on the cable.
+import bytes { Bytes }
+import crc
+import ./placement { Verdict }
+
+// One power-up of one node. A board can't be moved without a reboot, so this names a place too.
+pub data Identity { serial: Size, boot: Size }
+
+pub type Status =
+  | counting  // It hasn't been in an agreed count since it booted.
+  | cut_off   // The nodes that it can reach don't include the controller.
+  | decided(Verdict)
+
+pub data Landing { memory: Size?, status: Status }
+pub type Role = controller(floor_count: Size) | board(Landing)
+
+// What one node says of itself. `signature` is a digest of the nodes that it sees, if it has heard
+// enough to list them.
+pub data Entry { identity: Identity, role: Role, signature: u64? }
+
+Entry is Bytes
+
+const checksum_size = 4
+
+// A frame holds a trail: the entries of the nodes that it has come through, ending with the sender.
+// So its length is the count, and the remembered floors travel with it.
+pub fn encode(trail: List<Entry>) -> List<u8> {
+  var frame = bytes.encode(trail)
+  frame.put_be32(crc.crc32c(0, frame))
+  frame
+}
+
+// Returns none if the frame was damaged.
+pub fn decode(frame: [u8]) -> List<Entry>? {
+  body_size = frame.size - checksum_size
+  checksum = try frame.be32(body_size)
+  body = frame[..body_size]
+  if checksum != crc.crc32c(0, body) { return none }
+  bytes.try_decode<List<Entry>>(body)
+}
