@@ -1,0 +1,157 @@
+// The rules that every node on the loop follows, whether it's a board or the controller.
+//
+// On each tick, a node passes what it last heard from below upward, and what it last heard from
+// above downward, with its own entry added. Repeating it all needs no acknowledgments, and makes a
+// lost frame or a reboot only a delay.
+//
+// A trail can be out of date, though, and hold both a board and its replacement. So each node signs
+// the list of nodes that it sees, and a list is only believed once everyone in it has signed it.
+// Each of them has then seen all the others, which shows that they were all plugged in at one
+// moment.
+import bytes
+import crc
+import ./frame { Entry, Identity, Landing, Role }
+import ./placement { Roll }
+
+// How many ticks without a sound frame it takes for a cable to count as broken.
+pub const patience = 32
+
+// A frame for each of a node's two cables. An empty one stands for silence.
+pub data Frames { below: List<u8> = [], above: List<u8> = [] }
+
+pub data Member { identity: Identity, landing: Landing }
+
+// An agreed count. The boards are in order from the bottom up. If the loop is open, `gap` says how
+// many of them are below the opening, and the rest are reached by the return cable.
+pub data Census { floor_count: Size, boards: List<Member>, gap: Size? }
+
+pub fn Census.roll(self) -> Roll {
+  Roll { floor_count: @floor_count, memories: @boards.map(board => board.landing.memory) }
+}
+
+pub type Outlook = unsure | cut_off | agreed(Census)
+
+type LinkState = listening | connected | broken
+
+// One cable's end. The trail has the farthest node first, and `frame` is what it was read from.
+type Link {
+  state: LinkState = :listening,
+  trail: List<Entry> = [],
+  frame: List<u8> = [],
+  silent_ticks: Size = 0,
+}
+
+// Returns whether there's news.
+fn Link.receive(edit self, heard: [u8], own_serial: Size) -> Bool {
+  if @state is :connected and heard == @frame {
+    @silent_ticks = 0
+    return false
+  }
+
+  var trail = frame.decode(heard) else return @wait()
+
+  // On a closed loop the trail has been here before, and only its latest lap is kept.
+  if trail.find_where(entry => entry.identity.serial == own_serial) is some(at) {
+    trail.remove_range(0, at + 1)
+  }
+
+  is_news = @state is not :connected or trail != @trail
+  self = Link { state: :connected, trail, frame: copy heard }
+  is_news
+}
+
+// Returns whether the cable has just come to count as broken.
+fn Link.wait(edit self) -> Bool {
+  if @state is :broken { return false }
+  @silent_ticks += 1
+  if @silent_ticks < patience { return false }
+  self = Link { state: :broken }
+  true
+}
+
+pub type Relay {
+  own: Entry,
+  below: Link = Link {},
+  above: Link = Link {},
+  pub readonly outlook: Outlook = :unsure,
+  pub readonly sending: Frames = Frames {},
+}
+
+// Starts with nothing heard, as after a reboot.
+pub fn Relay.new(identity: Identity, role: Role) -> Relay {
+  var relay = Relay { own: Entry { identity, role, signature: none } }
+  relay.refresh()
+  relay
+}
+
+// Takes one tick's frames, and returns whether there's news.
+pub fn Relay.receive(edit self, heard: Frames) -> Bool {
+  is_news_below = @below.receive(heard.below, @own.identity.serial)
+  is_news_above = @above.receive(heard.above, @own.identity.serial)
+  if is_news_below or is_news_above { @refresh() }
+  is_news_below or is_news_above
+}
+
+// Changes what this node says of itself.
+pub fn Relay.announce(edit self, role: Role) {
+  if role == @own.role { return }
+  @own.role = role
+  @refresh()
+}
+
+fn Relay.refresh(edit self) {
+  chain = @chain()
+  signature = chain.map(seen => digest(seen.nodes))
+  @own.signature = signature
+  is_signed = @below.trail.all(entry => entry.signature == signature)
+    and @above.trail.all(entry => entry.signature == signature)
+  @outlook = if chain is some(seen) and is_signed { seen.outlook() } else { :unsure }
+  @sending = Frames {
+    below: frame.encode(@above.trail + [@own]),
+    above: frame.encode(@below.trail + [@own]),
+  }
+}
+
+// The nodes that one node sees, in upward order, starting at the controller if it's among them. If
+// the loop is open, `gap` is the number of nodes before the opening.
+type Chain { nodes: List<Entry>, gap: Size? }
+
+// Joins the two trails, unless a cable is still in doubt or they tell different stories.
+fn Relay.chain(self) -> Chain? {
+  if @below.state is :listening or @above.state is :listening { return none }
+  lower = @below.trail
+  upper = @above.trail.reversed()
+  is_closed = @below.state is :connected
+    and @above.state is :connected
+    and lower.map(entry => entry.identity) == upper.map(entry => entry.identity)
+  if not is_closed and have_a_node_in_common(lower, upper) { return none }
+
+  var nodes = lower + [@own]
+  if not is_closed { nodes.extend(upper) }
+  if nodes.find_where(entry => entry.role is :controller(_)) is some(start) {
+    nodes.rotate_left(start)
+    return Chain { gap: if is_closed { none } else { nodes.size - start }, nodes }
+  }
+
+  Chain { gap: nodes.size, nodes }
+}
+
+fn have_a_node_in_common(lower: [Entry], upper: [Entry]) -> Bool {
+  serials = Set.of(lower.map(entry => entry.identity.serial))
+  upper.any(entry => serials.has(entry.identity.serial))
+}
+
+// This leaves out what the boards remember, so that one's learning doesn't restart the count.
+fn digest(nodes: [Entry]) -> u64 {
+  crc.crc64(0, bytes.encode(nodes.map(entry => (entry.identity.serial, entry.identity.boot))))
+}
+
+fn Chain.outlook(self) -> Outlook {
+  :controller(floor_count) = @nodes[0].role else return :cut_off
+  boards = @nodes[1..].map(entry => {
+    :board(landing) = entry.role else panic("a loop has only one controller")
+    Member { identity: entry.identity, landing }
+  })
+
+  :agreed(Census { floor_count, boards, gap: @gap.map(nodes => Size(nodes - 1)) })
+}
