@@ -6,6 +6,8 @@ import ./placement { Verdict }
 // One power-up of one node. A board can't be moved without a reboot, so this names a place too.
 pub data Identity { serial: Size, boot: Size }
 
+pub fn Identity.rebooted(self) -> Identity { Identity { ..self, boot: @boot + 1 } }
+
 pub type Status =
   | counting  // It hasn't been in an agreed count since it booted.
   | cut_off   // The nodes that it can reach don't include the controller.
