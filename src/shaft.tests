@@ -78,3 +78,121 @@ test "a loop that's nearly all noise doesn't settle" {
   shaft.noise = 92
   expect shaft.settle() is none
 }
+
+// The tests below act at any moment of a count, and compare every tick with where the boards are.
+const floors = 5
+
+type Place = Int where 0 <= it < floors
+type Cable = Int where 0 <= it <= floors
+type Pause = Int where 0 <= it <= 45
+type Noise = Int where 0 <= it <= 50
+
+type Action = replace(Place) | bypass(Place) | kill(Place) | cut(Cable) | mend(Cable) | flicker
+
+type Steps = List<(Action, Pause)> where it.size <= 16
+
+fn Shaft.act(edit self, action: Action) {
+  match action {
+    :replace(place) => @fit(place, none)
+    :bypass(place) => @bypass(place)
+    :kill(place) => if @sockets[place] is :live(_) { @kill(place) }
+    :cut(cable) => @set_cut(cable, true)
+    :mend(cable) => @set_cut(cable, false)
+    :flicker => for _ in 0..20 {
+      @flicker()
+      @expect_no_wrong_floor()
+    }
+  }
+}
+
+fn Shaft.expect_no_wrong_floor(self) {
+  for place, socket in @sockets {
+    if socket is :live(board) and board.floor() is some(floor) { expect floor == place }
+  }
+}
+
+fn Shaft.run_and_watch(edit self, ticks: Int) {
+  for _ in 0..ticks {
+    _ = @tick()
+    @expect_no_wrong_floor()
+  }
+}
+
+test "no button ever calls the wrong floor, and all work once the shaft is repaired" (
+  steps: Steps,
+  noise: Noise,
+  seed: Int,
+) {
+  var shaft = Shaft.new(floors, seed)
+  shaft.noise = noise
+  for (action, pause) in steps {
+    shaft.act(action)
+    shaft.run_and_watch(pause)
+  }
+
+  for cable in 0..=floors { shaft.set_cut(cable, false) }
+  for place in 0..floors {
+    if shaft.sockets[place] is not :live(_) { shaft.fit(place, none) }
+  }
+
+  expect shaft.served_once_settled() == "01234"
+}
+
+test "a board that has been taken out doesn't make up for a bypass in a later count" {
+  var shaft = Shaft.new(floors, each(1, 2))
+  shaft.noise = each(0, 40)
+  for place in 0..floors { shaft.fit(place, none) }
+  shaft.bypass(each(0..floors))
+  shaft.run_and_watch(each(1, 3, 20))
+
+  // This moves the bypass, so there are never enough boards at one time.
+  bypassed = shaft.sockets.find_where(socket => socket is :bypassed) else panic("one is bypassed")
+  shaft.bypass((bypassed + each(1..floors)) % floors)
+  shaft.fit(bypassed, none)
+  shaft.run_and_watch(40)
+  expect shaft.served_once_settled() == "-----"
+}
+
+type MixUp = swap(Place, Place) | spare(Place, Place) | replace(Place) | wipe(Place) | flicker
+type MixUps = List<(MixUp, Pause)> where it.size <= 16
+
+test "with every landing in reach, no mix-up of boards makes a button call the wrong floor" (
+  steps: MixUps,
+  cut: Cable?,
+  noise: Noise,
+  seed: Int,
+) {
+  var shaft = Shaft.new(floors, seed)
+  shaft.noise = noise
+  if cut is some(cable) { shaft.set_cut(cable, true) }
+  for (mix_up, pause) in steps {
+    match mix_up {
+      :swap(first, second) => shaft.swap(first, second)
+      :spare(place, memory) => shaft.fit(place, memory)
+      :replace(place) => shaft.fit(place, none)
+      :wipe(place) => shaft.wipe(place)
+      :flicker => shaft.act(:flicker)
+    }
+
+    shaft.run_and_watch(pause)
+  }
+
+  for place in 0..floors { shaft.wipe(place) }
+  expect shaft.served_once_settled() == "01234"
+}
+
+test "reboots never hide an unlisted landing from new boards" (
+  unlisted: Cable,
+  cut: Cable?,
+  noise: Noise,
+  seed: Int,
+) {
+  var shaft = Shaft.new(floors, seed)
+  shaft.noise = noise
+  for place in 0..floors { shaft.fit(place, none) }
+  shaft.splice(unlisted)
+  if cut is some(cable) { shaft.set_cut(cable, true) }
+  for _ in 0..100 { shaft.flicker() }
+  expect shaft.served_once_settled() == "------"
+  expect shaft.sockets.all(socket => socket is :live(board) and board.landing.memory is none)
+}
