@@ -20,7 +20,7 @@ pub type Verdict =
   | disputed(Span)      // It remembers a floor that can't be confirmed, and is within this span.
 
 // Returns the floors that leave room for the boards counted below and above the one at `at`.
-fn Roll.counted_span(self, at: Size) -> Span {
+pub fn Roll.counted_span(self, at: Size) -> Span {
   Span { low: at, high: @floor_count - (@memories.size - at) }
 }
 

@@ -1,0 +1,79 @@
+import ./shaft { Shaft }
+
+const floors = 5
+
+fn settled(edit shaft: Shaft) -> Census { shaft.settle() else panic("a quiet loop settles") }
+
+test "one or two breaks are located exactly, with just the boards between them unreachable" {
+  lower = each(0..=floors)
+  upper = each(lower..=floors)
+  var shaft = Shaft.new(floors, 1)
+  shaft.set_cut(lower, true)
+  shaft.set_cut(upper, true)
+  census = settled(edit shaft)
+  expect opening(census) == Opening {
+    below: Size.of(lower - 1),
+    above: if upper < floors { lower } else { none },
+    unreachable: Span { low: lower, high: upper - 1 },
+  }
+
+  expect census.boards.size == floors - (upper - lower)
+  expect bypassed_floors(census) == []
+  expect not is_sound(census)
+}
+
+type Place = Int where 0 <= it < floors
+type Cable = Int where 0 <= it <= floors
+type Few<T> = List<T> where it.size <= 3
+
+test "whatever else is new or bypassed, the stretch to inspect holds every break" (
+  cuts: Few<Cable>,
+  replaced: Few<Place>,
+  bypassed: Few<Place>,
+) {
+  var shaft = Shaft.new(floors, 1)
+  for cable in cuts { shaft.set_cut(cable, true) }
+  for place in replaced { shaft.fit(place, none) }
+  for place in bypassed { shaft.bypass(place) }
+  census = settled(edit shaft)
+  for floor in bypassed_floors(census) { expect bypassed.has(floor) }
+  expect (opening(census) is none) == cuts.is_empty()
+
+  some(open) = opening(census) else return
+  fitted = List.filled_by(floors, place => place).filter(place => not bypassed.has(place))
+  reached = fitted.filter(place => cuts.all(cut => cut > place) or cuts.all(cut => cut <= place))
+  expect census.boards.size == reached.size
+  for cable in cuts {
+    if open.below is some(at) { expect reached[at] < cable }
+    if open.above is some(at) { expect cable <= reached[at] }
+  }
+
+  for place in fitted { expect reached.has(place) or open.unreachable.has(place) }
+}
+
+test "any two swapped boards are named, even with a landing bypassed" {
+  lower = each(0..floors - 1)
+  upper = each(lower + 1..floors)
+  var shaft = Shaft.new(floors + 1, 1)
+  shaft.swap(lower, upper)
+  if each(true, false) { shaft.bypass(floors) }
+  expect swapped_pairs(settled(edit shaft)) == [(lower, upper)]
+}
+
+test "three boards moved round aren't called a pair" {
+  var shaft = Shaft.new(floors, 1)
+  shaft.swap(0, 1)
+  shaft.swap(1, 2)
+  census = settled(edit shaft)
+  expect swapped_pairs(census) == []
+  expect not is_sound(census)
+}
+
+test "a bypass is found between boards that know their floors" {
+  var shaft = Shaft.new(floors, 1)
+  expect is_sound(settled(edit shaft))
+  shaft.bypass(2)
+  census = settled(edit shaft)
+  expect bypassed_floors(census) == [2]
+  expect not is_sound(census)
+}
