@@ -19,6 +19,19 @@ pub type Verdict =
   | neighbors_conflict  // It's new, and what the others remember leaves it no floor.
   | disputed(Span)      // It remembers a floor that can't be confirmed, and is within this span.
 
+// Whether the board at `at` could be on this floor. The boards below it and above it need a floor
+// each, and so do the ones between it and any board whose floor is known.
+spec fn is_possible(roll: Roll, known: [Size?], at: Int, floor: Int) -> Bool {
+  floor >= at
+    and roll.floor_count - 1 - floor >= roll.memories.size - 1 - at
+    and every other in 0..known.size { leaves_room(known[other], at - other, floor) }
+}
+
+spec fn leaves_room(neighbor: Size?, boards_up: Int, floor: Int) -> Bool {
+  some(from) = neighbor else return true
+  (boards_up < 0 or floor - from >= boards_up) and (boards_up > 0 or floor - from <= boards_up)
+}
+
 // Returns the floors that leave room for the boards counted below and above the one at `at`.
 pub fn Roll.counted_span(self, at: Size) -> Span {
   Span { low: at, high: @floor_count - (@memories.size - at) }
@@ -26,8 +39,16 @@ pub fn Roll.counted_span(self, at: Size) -> Span {
 
 // Narrows the counted span, to leave room for the boards between this one and each known neighbor.
 fn Roll.possible_span(self, known: [Size?], at: Size) -> Span {
+  claim every floor: Int {
+    (result.low <= floor <= result.high) == is_possible(self, known, at, floor)
+  }
+
   var span = @counted_span(at)
   for other, memory in known {
+    invariant every floor: Int {
+      (span.low <= floor <= span.high) == is_possible(self, known[..other], at, floor)
+    }
+
     some(floor) = memory else continue
     if other <= at { span.low = max(span.low, floor + (at - other)) }
     if other >= at { span.high = min(span.high, floor - (other - at)) }
@@ -42,17 +63,47 @@ pub fn Roll.in_order(self) -> List<Size?> {
   @memories.map(memory => if memory is none { none } else { descending.pop() })
 }
 
+// Returns the floors that more than one board remembers.
+fn Roll.repeated_floors(self) -> Set<Size> {
+  claim every upper in 0..@memories.size {
+    every lower in 0..upper {
+      if @memories[upper] is some(floor) and @memories[lower] == floor { result.has(floor) }
+    }
+  }
+
+  var seen = Set<Size>(), repeated = Set<Size>()
+  for at, memory in @memories {
+    invariant every lower in 0..at {
+      if @memories[lower] is some(floor) { seen.has(floor) }
+    }
+
+    invariant every upper in 0..at {
+      every lower in 0..upper {
+        if @memories[upper] is some(floor) and @memories[lower] == floor { repeated.has(floor) }
+      }
+    }
+
+    some(floor) = memory else continue
+    if seen.has(floor) { repeated.add(floor) } else { seen.add(floor) }
+  }
+
+  repeated
+}
+
 // Returns the memories that others may rely on. Swaps only move the remembered floors about, so a
 // board that sorting would leave alone is at home. Of two that remember one floor, neither is
 // known.
 fn Roll.known_floors(self) -> List<Size?> {
-  var known = @in_order(), holders = Map<Size, Int>()
-  for memory in @memories {
-    if memory is some(floor) { holders.increment(floor) }
+  claim result.size == @memories.size
+  claim every at, floor in result { floor is none or floor == @memories[at] }
+  claim every at, floor in result {
+    floor is none or every other, memory in @memories { other == at or memory != floor }
   }
 
+  var known = @in_order()
+  repeated = @repeated_floors()
   for at, memory in @memories {
-    is_known = memory is some(floor) and known[at] == memory and holders.get(floor) == 1
+    is_known = memory is some(floor) and known[at] == memory and not repeated.has(floor)
     if not is_known { known[at] = none }
   }
 
@@ -88,9 +139,87 @@ fn Roll.decide_remembering(self, known: [Size?], at: Size, floor: Size) -> Verdi
 pub fn Roll.decide(self, at: Size) -> Verdict {
   require at < @memories.size
 
+  // A new board takes a floor only if it's the one possibility, and nobody else remembers it.
+  claim if @memories[at] is none and result is :serves(served) {
+    not @memories.has(served) and every floor: Int {
+      is_possible(self, @known_floors(), at, floor) == (floor == served)
+    }
+  }
+
+  // If it doesn't, there are too many boards, no free possibility, or several possibilities.
+  claim (result is :counts_conflict) == (@memories[at] is none and @memories.size > @floor_count)
+  claim if result is :neighbors_conflict {
+    every floor: Size {
+      not is_possible(self, @known_floors(), at, floor) or @memories.has(floor)
+    }
+  }
+
+  claim if result is :ambiguous(span) {
+    span.low < span.high and every floor: Int {
+      (span.low <= floor <= span.high) == is_possible(self, @known_floors(), at, floor)
+    }
+  }
+
+  // A board with a memory serves that floor or none.
+  claim if @memories[at] is some(floor) { result == :serves(floor) or result is :disputed(_) }
+  claim if result is :disputed(_) { @memories[at] is not none }
+  claim if result is :serves(floor) { floor < @floor_count }
+
+  // When every landing has answered, no memory, however wrong, can lead a board astray.
+  claim if @memories.size == @floor_count and result is :serves(floor) { floor == at }
+
   known = @known_floors()
   match @memories[at] {
     some(floor) => @decide_remembering(known, at, floor)
     none => @decide_new(known, at)
+  }
+}
+
+// Whether the roll's boards could really be on these floors.
+spec fn is_layout(roll: Roll, actual: [Int]) -> Bool {
+  actual.size == roll.memories.size
+    and every at in 0..actual.size { 0 <= actual[at] < roll.floor_count }
+    and every at in 1..actual.size { actual[at - 1] < actual[at] }
+}
+
+proof fn floors_rise(actual: [Int], lower: Int, upper: Int) {
+  require 0 <= lower <= upper < actual.size
+  require every at in 1..actual.size { actual[at - 1] < actual[at] }
+  claim actual[upper] - actual[lower] >= upper - lower
+
+  if lower < upper { floors_rise(actual, lower, upper - 1) }
+}
+
+// However many landings are bypassed or out of reach, if the boards that remember a floor are on
+// it, then no board serves a floor that it isn't on.
+pub proof fn never_the_wrong_floor(roll: Roll, actual: [Int], at: Size) {
+  require at < roll.memories.size, is_layout(roll, actual)
+  require every other, memory in roll.memories {
+    if memory is some(floor) { floor == actual[other] }
+  }
+
+  claim if roll.decide(at) is :serves(floor) { floor == actual[at] }
+
+  floors_rise(actual, 0, at)
+  floors_rise(actual, at, actual.size - 1)
+  prove every other in 0..actual.size {
+    leaves_room(roll.known_floors()[other], at - other, actual[at])
+  } by {
+    floors_rise(actual, min(other, at), max(other, at))
+  }
+
+  prove is_possible(roll, roll.known_floors(), at, actual[at])
+}
+
+// This holds whatever the boards remember.
+pub proof fn no_floor_is_served_twice(roll: Roll, lower: Size, upper: Size) {
+  require lower < upper < roll.memories.size
+  claim if roll.decide(lower) is :serves(floor) { roll.decide(upper) != :serves(floor) }
+
+  if roll.decide(lower) is :serves(floor) and roll.decide(upper) == :serves(floor) {
+    spec known = roll.known_floors()
+    prove if is_possible(roll, known, lower, floor) and is_possible(roll, known, upper, floor) {
+      is_possible(roll, known, lower, floor - 1) or is_possible(roll, known, upper, floor + 1)
+    }
   }
 }
