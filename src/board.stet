@@ -19,7 +19,11 @@ pub fn Board.new(serial: Size, memory: Size?) -> Board {
   power_up(Identity { serial, boot: 0 }, memory)
 }
 
-pub fn Board.reboot(edit self) { self = power_up(@identity.rebooted(), @landing.memory) }
+pub fn Board.reboot(edit self) {
+  claim @landing.memory == old @landing.memory and @floor() is none
+
+  self = power_up(@identity.rebooted(), @landing.memory)
+}
 
 // Makes it a new board again, as a mechanic's reset button would.
 pub fn Board.wipe(edit self) { self = power_up(@identity.rebooted(), none) }
@@ -31,6 +35,9 @@ pub fn Board.floor(self) -> Size? {
 
 // Takes one tick's frames, and returns whether there was news.
 pub fn Board.tick(edit self, heard: Frames) -> Bool {
+  // Nothing that a board hears can change a floor that it has learned.
+  claim old @landing.memory is none or @landing.memory == old @landing.memory
+
   if not @relay.receive(heard) { return false }
   @landing = updated(@landing, @identity, @relay.outlook)
   @relay.announce(:board(@landing))
