@@ -202,13 +202,6 @@ pub proof fn never_the_wrong_floor(roll: Roll, actual: [Int], at: Size) {
 
   floors_rise(actual, 0, at)
   floors_rise(actual, at, actual.size - 1)
-  prove every other in 0..actual.size {
-    leaves_room(roll.known_floors()[other], at - other, actual[at])
-  } by {
-    floors_rise(actual, min(other, at), max(other, at))
-  }
-
-  prove is_possible(roll, roll.known_floors(), at, actual[at])
 }
 
 // This holds whatever the boards remember.
