@@ -3,7 +3,8 @@
 
 // The boards that answered one count, from the bottom up, with the floor that each remembers. A
 // landing that's bypassed or out of reach isn't in it, so there may be fewer boards than floors.
-pub data Roll { floor_count: Size, memories: List<Size?> }
+// If the loop is open, `gap` says how many of them are below the opening.
+pub data Roll { floor_count: Size, memories: List<Size?>, gap: Size? = none }
 
 // The floors from low to high. There are none if low is above high.
 pub data Span { low: Int, high: Int }
@@ -90,6 +91,30 @@ fn Roll.repeated_floors(self) -> Set<Size> {
   repeated
 }
 
+// Returns the positions of the boards that may have changed places with an unreachable one. Such a
+// board is the last with a memory before the opening, and it remembers a floor farther on than the
+// boards behind it account for. A bypass just behind it looks the same.
+fn Roll.suspects_at_gap(self) -> List<Int> {
+  var suspects = List<Int>()
+  gap = @gap else return suspects
+  if @memories.size >= @floor_count { return suspects }
+
+  // For each board with a memory, how many landings would have to be missing below it.
+  var lower = List<(Int, Int)>(), upper = List<(Int, Int)>()
+  for at, memory in @memories {
+    some(floor) = memory else continue
+    if at < gap { lower.push((at, floor - at)) } else { upper.push((at, floor - at)) }
+  }
+
+  if lower.pop() is some((at, missing)) and missing > (lower.last()?.1 else 0) { suspects.push(at) }
+  all_missing = @floor_count - @memories.size
+  if upper.first() is some((at, missing)) and missing < (upper.get(1)?.1 else all_missing) {
+    suspects.push(at)
+  }
+
+  suspects
+}
+
 // Returns the memories that others may rely on. Swaps only move the remembered floors about, so a
 // board that sorting would leave alone is at home. Of two that remember one floor, neither is
 // known.
@@ -102,9 +127,10 @@ fn Roll.known_floors(self) -> List<Size?> {
 
   var known = @in_order()
   repeated = @repeated_floors()
+  suspects = @suspects_at_gap()
   for at, memory in @memories {
     is_known = memory is some(floor) and known[at] == memory and not repeated.has(floor)
-    if not is_known { known[at] = none }
+    if not is_known or suspects.has(at) { known[at] = none }
   }
 
   known

@@ -122,3 +122,17 @@ test "however the remembering boards are shuffled, none serves a wrong floor" (
     if memories[at] is some(remembered) { expect (verdict is :serves(_)) == (remembered == floor) }
   }
 }
+
+test "a board beside an opening isn't trusted if it may belong beyond it" {
+  // The 3 may be on floor 1, with the board that remembers 1 out of reach on floor 3.
+  roll = Roll { floor_count: 6, memories: [0, 3, none, 5], gap: 3 }
+  expect roll.decide(1) == :disputed(between(1, 3))
+  expect roll.decide(2) == :ambiguous(between(2, 4))
+  expect Roll { ..roll, gap: none }.decide(2) == :serves(4)
+  expect Roll { floor_count: 5, memories: [0, 1, 4], gap: 1 }.decide(1) == :disputed(between(1, 3))
+}
+
+test "a bypass farther from the opening costs no board its floor" {
+  roll = Roll { floor_count: 8, memories: [0, 2, 3, 4, 5, 7], gap: 3 }
+  for at, memory in roll.memories { expect roll.decide(at) is :serves(floor) and floor == memory }
+}

@@ -26,7 +26,11 @@ pub data Member { identity: Identity, landing: Landing }
 pub data Census { floor_count: Size, boards: List<Member>, gap: Size? }
 
 pub fn Census.roll(self) -> Roll {
-  Roll { floor_count: @floor_count, memories: @boards.map(board => board.landing.memory) }
+  Roll {
+    floor_count: @floor_count,
+    memories: @boards.map(board => board.landing.memory),
+    gap: @gap,
+  }
 }
 
 pub type Outlook = unsure | cut_off | agreed(Census)

@@ -99,9 +99,9 @@ fn misfit(census: Census, at: Size, names: [Text]) -> Text? {
   :decided(:disputed(span)) = landing.status else return none
   memory = "{board} remembers floor {remembered(census, at, names)}"
   if span.is_empty() or (landing.memory is some(floor) and span.has(floor)) {
-    "Unconfirmed: {memory}, but it's out of order with other boards."
+    "Unconfirmed: {memory}, but the boards in reach leave that in doubt."
   } else {
-    "Misplaced: {memory}, but is on {one_of(span, names)}."
+    "Misplaced: {memory}, but the count puts it on {one_of(span, names)}."
   }
 }
 

@@ -88,7 +88,7 @@ test "a board that was moved down to fill a gap contradicts the new one above it
     1      #6     unassigned: its count contradicts what others remember
     G      #3     out of service: remembers floor 1
     B      #1     in service
-    Misplaced: board #3 remembers floor 1, but is on G.
+    Misplaced: board #3 remembers floor 1, but the count puts it on G.
     Contradiction: the floors that other boards remember leave none for board #6.
 
     """

@@ -196,3 +196,16 @@ test "reboots never hide an unlisted landing from new boards" (
   expect shaft.served_once_settled() == "------"
   expect shaft.sockets.all(socket => socket is :live(board) and board.landing.memory is none)
 }
+
+test "no button calls the wrong floor after a swap, even if breaks hide one of the two boards" {
+  first = each(0..floors - 1)
+  lower_cut = each(0..floors)
+  var shaft = Shaft.new(floors, 1)
+  second = each(first + 1..floors)
+  shaft.swap(first, second)
+  shaft.set_cut(lower_cut, true)
+  shaft.set_cut(each(lower_cut + 1..=floors), true)
+  replaced = each(0..floors)
+  if replaced != first and replaced != second { shaft.fit(replaced, none) }
+  shaft.run_and_watch(2 * patience)
+}
