@@ -10,10 +10,14 @@
   too many are a contradiction.
 - **Should a swapped board relearn its floor?** Here it doesn't. It keeps its memory, serves no floor
   and is reported, until a mechanic puts it back or wipes it.
-- **May a new board trust its neighbors while part of the loop is missing?** The spec says that known
-  neighbors count, so it does. But some pairs of faults look exactly like a milder one, and can then
-  give a board the wrong floor: a board that's missing or unreachable, together with either a board on
-  an unlisted landing or a board whose own floor is held by no other remembering board in reach.
+- **May a board trust its neighbors while the count is short?** The spec says that known neighbors
+  count, so it does. But some faults together look exactly like a milder one, and can then give a
+  board the wrong floor, or a wrong line in the report. It takes a bypassed, dead or unreachable board,
+  and at the same time one of these:
+  - a board on an unlisted landing, which makes up the count
+  - a board that remembers a wrong floor which still fits between its neighbors', as a second-hand or
+    moved board may. One swap of two remembering boards is caught, even if one is out of reach.
+
   Waiting for a full count would rule out the second kind, but one bypass would then stop every
   replacement in the shaft.
 
@@ -22,7 +26,23 @@
    exactly one, and then it does take it.
 2. When the counts contradict each other, a new board stays unassigned, and I'm told.
 3. A button never calls the car to the wrong floor, however noise, reboots and my repairs are timed,
-   apart from the pairs of faults above. Two boards in one count never serve the same floor.
+   apart from the combined faults above. Two boards in one count never serve the same floor.
 4. Swapped boards are named, and no board's memory changes unless it was blank or I wipe it.
 5. Every break is inside the stretch of cable that I'm sent to inspect.
 6. Boards between two breaks are called unreachable, and never working or faulty.
+
+## Other rules that a user would notice
+- A board serves no floor from a reboot until it's in an agreed count, or while it's cut off from the
+  controller. Another board's reboot doesn't interrupt it.
+- A board that's out of order, or shares its memory with another, isn't a known neighbor. It serves
+  its floor only if the counts and the known neighbors put it exactly there.
+- The same goes for the last remembering board before an opening, in a short count, if its floor
+  needs a bypass just behind it. It may have been swapped with an unreachable board.
+- A new board doesn't take a floor that another board in the count remembers.
+- With too many boards, those that remember their floors in order stay in service.
+- A dead board looks like a break on each side of it, so it's reported as unreachable.
+- Where the boards beside an opening are in doubt, the unreachable floors are all those that may be.
+- A cable that delivers no sound frame for 32 ticks counts as broken, even if noise is the cause.
+- A report gives up on a count that hasn't settled in 40 × (landings + 32) ticks.
+- The first boards are numbered from #1 at the bottom, and each one that's fitted gets the next number.
+- A cable that's cut where an unlisted landing is then added is the one above that landing.
