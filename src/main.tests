@@ -101,3 +101,141 @@ test "a reader that goes away ends the tool with 141" with scenarios {
     expect process.wait_for_exit(1m) == 141
   })
 }
+
+fn expect_trouble(scenario: Str, report: Str) {
+  expect run_command("", input: scenario) == CommandResult { exit_code: 1, stdout: report }
+}
+
+test "a second-hand board doesn't take a swapped one's place in the report" with scenarios {
+  report = """
+    Report 1, at tick 48
+    Floor  Board  State
+    4      #5     in service
+    3      #2     out of service: remembers floor 1
+    2      #3     in service
+    1      #4     out of service: remembers floor 3
+    G      #6     out of service: remembers floor 4
+    Swapped: boards #4 and #2, which belong on floors 3 and 1.
+    Misplaced: board #6 remembers floor 4, but the count puts it on G.
+
+    """
+
+  with_tool(() => expect_trouble("floors G 1 2 3 4\nswap 1 3\nspare G from 4\n", report))
+}
+
+test "two second-hand boards aren't called swapped with each other" with scenarios {
+  report = """
+    Report 1, at tick 48
+    Floor  Board  State
+    4      #5     in service
+    3      #7     out of service: remembers floor 1
+    2      #6     out of service: remembers floor 4
+    1      #2     in service
+    G      #1     in service
+    Misplaced: board #6 remembers floor 4, but the count puts it on 2.
+    Misplaced: board #7 remembers floor 1, but the count puts it on 3.
+
+    """
+
+  with_tool(() => expect_trouble("floors G 1 2 3 4\nspare 2 from 4\nspare 3 from 1\n", report))
+}
+
+test "a blank board among moved ones doesn't hide a swap" with scenarios {
+  report = """
+    Report 1, at tick 48
+    Floor  Board  State
+    4      #3     out of service: remembers floor 2
+    3      #1     out of service: remembers floor G
+    2      #5     out of service: remembers floor 4
+    1      #2     in service
+    G      #4     unassigned: its count contradicts what others remember
+    Swapped: boards #5 and #3, which belong on floors 4 and 2.
+    Contradiction: the floors that other boards remember leave none for board #4.
+    Misplaced: board #1 remembers floor G, but the count puts it on 3.
+
+    """
+
+  with_tool(() => expect_trouble("floors G 1 2 3 4\nswap G 3\nswap 2 4\nwipe G\n", report))
+}
+
+test "a blank board among moved ones doesn't make up a swap" with scenarios {
+  report = """
+    Report 1, at tick 42
+    Floor  Board  State
+    2      #1     out of service: remembers floor G
+    1      #4     unassigned: its count contradicts what others remember
+    G      #2     out of service: remembers floor 1
+    Misplaced: board #2 remembers floor 1, but the count puts it on G.
+    Contradiction: the floors that other boards remember leave none for board #4.
+    Misplaced: board #1 remembers floor G, but the count puts it on 2.
+
+    """
+
+  with_tool(() => expect_trouble("floors G 1 2\nreplace 2\nswap 2 1\nswap 2 G\n", report))
+}
+
+test "a swap is named beside a second-hand board, through noise and a break" with scenarios {
+  report = """
+    Report 1, at tick 82
+    Floor  Board  State
+    6      #8     out of service: remembers floor 3
+    5      #6     in service
+    4      #2     out of service: remembers floor 1
+    3      #4     in service
+    2      #3     in service
+                  -- break --
+    1      #5     out of service: remembers floor 4
+    G      #1     in service
+    Swapped: boards #5 and #2, which belong on floors 4 and 1.
+    Misplaced: board #8 remembers floor 3, but the count puts it on 6.
+    Inspect the cable between floor 1 and floor 2.
+
+    """
+
+  with_tool(
+    () => expect_trouble(
+      "floors G 1 2 3 4 5 6\nnoise 20\nswap 1 4\nspare 6 from 3\ncut above 1\n",
+      report,
+    )
+  )
+}
+
+test "two second-hand boards aren't called swapped in a short count" with scenarios {
+  report = """
+    Report 1, at tick 51
+    Floor  Board  State
+    6      -      no board on the loop
+    5      #6     in service
+    4      #5     in service
+    3      #9     out of service: remembers floor 1
+    2      #8     out of service: remembers floor 4
+    1      #2     in service
+    G      #1     in service
+    Short count: 6 boards answered for a list of 7 floors.
+    Misplaced: board #8 remembers floor 4, but the count puts it on 2.
+    Misplaced: board #9 remembers floor 1, but the count puts it on 3.
+
+    """
+
+  with_tool(
+    () => expect_trouble("floors G 1 2 3 4 5 6\nspare 2 from 4\nspare 3 from 1\nbypass 6\n", report)
+  )
+}
+
+test "a swap is named even if an unlisted landing leaves its floors unknown" with scenarios {
+  report = """
+    Report 1, at tick 51
+    Floor  Board  State
+    4      #5     in service
+    ?      #2     out of service: remembers floor 1
+    2      #3     in service
+    ?      #4     out of service: remembers floor 3
+    ?      #6     unassigned: contradictory counts, 1 below and 4 above
+    G      #1     in service
+    Contradictory counts: 6 boards answered for a list of 5 floors. Look for an unlisted landing.
+    Swapped: boards #4 and #2, which belong on floors 3 and 1.
+
+    """
+
+  with_tool(() => expect_trouble("floors G 1 2 3 4\nswap 1 3\nunlisted M above G\n", report))
+}
