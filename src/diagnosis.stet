@@ -44,8 +44,35 @@ pub fn bypassed_floors(census: Census) -> List<Int> {
     .filter(floor => spans.all(span => span is some(floors) and not floors.has(floor)))
 }
 
+// Whether the board at `at` remembers a floor, and the one at `other` may be on it.
+spec fn may_belong_at(census: Census, at: Size, other: Size) -> Bool {
+  census.boards[at].landing.memory is some(floor)
+    and if whereabouts(census, other) is some(span) { span.low <= floor <= span.high }
+}
+
 // Returns each pair of boards that remember each other's floors, with the lower board first.
 pub fn swapped_pairs(census: Census) -> List<(Size, Size)> {
+  // No board is sent to the place of one that can't be on its floor.
+  claim every (lower, upper) in result {
+    lower < upper < census.boards.size
+      and may_belong_at(census, lower, upper)
+      and may_belong_at(census, upper, lower)
+  }
+
+  // If two boards each have one floor and remember the other's, nothing else can hide the swap.
+  claim every upper in 0..census.boards.size {
+    every lower in 0..upper {
+      if whereabouts(census, lower) is some(below)
+          and whereabouts(census, upper) is some(above)
+          and census.boards[lower].landing.memory is some(lower_memory)
+          and census.boards[upper].landing.memory is some(upper_memory)
+          and below.is_only(upper_memory)
+          and above.is_only(lower_memory) {
+        result.has((lower, upper))
+      }
+    }
+  }
+
   roll = census.roll()
   in_order = roll.in_order()
   var pairs = List<(Size, Size)>()
@@ -62,6 +89,19 @@ pub fn swapped_pairs(census: Census) -> List<(Size, Size)> {
   }
 
   pairs
+}
+
+// When every landing answers, a board's position in the count is its floor. The pairs are then just
+// the boards in each other's places, so exchanging one puts both on the floors that they remember.
+pub proof fn a_full_count_names_just_the_swaps(census: Census, lower: Size, upper: Size) {
+  require lower < upper < census.boards.size, census.boards.size == census.floor_count
+  require every at, board in census.boards {
+    if board.landing.status is :decided(verdict) { verdict == census.roll().decide(at) }
+  }
+
+  claim swapped_pairs(census).has((lower, upper))
+    == (census.boards[lower].landing.memory == upper
+      and census.boards[upper].landing.memory == lower)
 }
 
 fn is_disputed(census: Census, at: Size) -> Bool {

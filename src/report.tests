@@ -125,3 +125,54 @@ test "the cables at the controller have their own names" {
   expect last_line_with_cuts([0, 5])
     == "Inspect the whole loop, starting with both cables at the controller. {more}"
 }
+
+type Place = Int where 0 <= it < 5
+type Cable = Int where 0 <= it <= 5
+type MixUp = swap(Place, Place) | spare(Place, Place) | replace(Place)
+type MixUps = List<MixUp> where it.size <= 8
+
+data Fitted { serial: Int, memory: Size? }
+
+test "with every landing in reach, just the boards in each other's places are called swapped" (
+  mix_ups: MixUps,
+  cut: Cable?,
+) {
+  var boards = List.filled_by(names.size, place => Fitted { serial: place + 1, memory: place })
+  var last_serial = names.size
+  page = report_after((edit shaft) => {
+    if cut is some(cable) { shaft.set_cut(cable, true) }
+    for mix_up in mix_ups {
+      match mix_up {
+        :swap(first, second) => {
+          shaft.swap(first, second)
+          boards.swap(first, second)
+        }
+        :spare(place, memory) => {
+          shaft.fit(place, memory)
+          last_serial += 1
+          boards[place] = Fitted { serial: last_serial, memory }
+        }
+        :replace(place) => {
+          shaft.fit(place, none)
+          last_serial += 1
+          boards[place] = Fitted { serial: last_serial, memory: none }
+        }
+      }
+    }
+  })
+
+  var swapped = List<Text>(), misplaced = List<Text>()
+  for place, board in boards {
+    some(home) = board.memory else continue
+    if boards[home].memory != Size(place) {
+      memory = "board #{board.serial} remembers floor {names[home]}"
+      misplaced.push("Misplaced: {memory}, but the count puts it on {names[place]}.")
+    } else if place < home {
+      pair = "boards #{board.serial} and #{boards[home].serial}"
+      swapped.push("Swapped: {pair}, which belong on floors {names[home]} and {names[place]}.")
+    }
+  }
+
+  lines = page.lines().filter(line => line.starts_with("Swapped") or line.starts_with("Misplaced"))
+  expect lines.join("\n") == (swapped + misplaced).join("\n")
+}
