@@ -50,6 +50,23 @@ spec fn may_belong_at(census: Census, at: Size, other: Size) -> Bool {
     and if whereabouts(census, other) is some(span) { span.low <= floor <= span.high }
 }
 
+// Whether the board at `at` remembers a floor, and it's the only one that `other` can be on.
+spec fn belongs_at(census: Census, at: Size, other: Size) -> Bool {
+  census.boards[at].landing.memory is some(floor)
+    and whereabouts(census, other) is some(span)
+    and span.is_only(floor)
+}
+
+// Whether `pairs` has the board at `lower` with each one before `end` that it has surely changed
+// places with.
+spec fn has_sure_swaps(pairs: [(Size, Size)], census: Census, lower: Size, end: Int) -> Bool {
+  every upper in lower + 1..end {
+    if belongs_at(census, lower, upper) and belongs_at(census, upper, lower) {
+      pairs.has((lower, upper))
+    }
+  }
+}
+
 // Returns each pair of boards that remember each other's floors, with the lower board first.
 pub fn swapped_pairs(census: Census) -> List<(Size, Size)> {
   // No board is sent to the place of one that can't be on its floor.
@@ -60,52 +77,67 @@ pub fn swapped_pairs(census: Census) -> List<(Size, Size)> {
   }
 
   // If two boards each have one floor and remember the other's, nothing else can hide the swap.
-  claim every upper in 0..census.boards.size {
-    every lower in 0..upper {
-      if whereabouts(census, lower) is some(below)
-          and whereabouts(census, upper) is some(above)
-          and census.boards[lower].landing.memory is some(lower_memory)
-          and census.boards[upper].landing.memory is some(upper_memory)
-          and below.is_only(upper_memory)
-          and above.is_only(lower_memory) {
-        result.has((lower, upper))
-      }
-    }
+  claim every lower in 0..census.boards.size {
+    has_sure_swaps(result, census, lower, census.boards.size)
   }
 
   roll = census.roll()
   in_order = roll.in_order()
+  spans = List.filled_by(census.boards.size, at => whereabouts(census, at))
   var pairs = List<(Size, Size)>()
   for lower in 0..census.boards.size {
+    invariant every done in 0..lower { has_sure_swaps(pairs, census, done, census.boards.size) }
+
     for upper in lower + 1..census.boards.size {
-      if roll.memories[lower] == in_order[upper]
-          and roll.memories[upper] == in_order[lower]
-          and roll.memories[lower] != roll.memories[upper]
-          and is_disputed(census, lower)
-          and is_disputed(census, upper) {
-        pairs.push((lower, upper))
-      }
+      invariant every done in 0..lower { has_sure_swaps(pairs, census, done, census.boards.size) }
+      invariant has_sure_swaps(pairs, census, lower, upper)
+
+      if not may_be_on(spans[lower], roll.memories[upper]) { continue }
+      if not may_be_on(spans[upper], roll.memories[lower]) { continue }
+
+      // Sorting the memories is only a guide for boards whose floors are in doubt, since a
+      // second-hand or blank board shifts the rest.
+      are_located = is_one_floor(spans[lower]) and is_one_floor(spans[upper])
+      sorting_exchanges_them = roll.memories[lower] == in_order[upper]
+        and roll.memories[upper] == in_order[lower]
+        and roll.memories[lower] != roll.memories[upper]
+        and is_disputed(census, lower)
+        and is_disputed(census, upper)
+      if are_located or sorting_exchanges_them { pairs.push((lower, upper)) }
     }
   }
 
   pairs
 }
 
+// Returns whether a board with these whereabouts may be on a floor that another remembers.
+fn may_be_on(floors: Span?, memory: Size?) -> Bool {
+  floor = memory else return false
+  span = floors else return true
+  span.has(floor)
+}
+
+fn is_one_floor(floors: Span?) -> Bool { floors is some(span) and span.low == span.high }
+
+fn is_disputed(census: Census, at: Size) -> Bool {
+  census.boards[at].landing.status is :decided(:disputed(_))
+}
+
 // When every landing answers, a board's position in the count is its floor. The pairs are then just
 // the boards in each other's places, so exchanging one puts both on the floors that they remember.
 pub proof fn a_full_count_names_just_the_swaps(census: Census, lower: Size, upper: Size) {
   require lower < upper < census.boards.size, census.boards.size == census.floor_count
-  require every at, board in census.boards {
-    if board.landing.status is :decided(verdict) { verdict == census.roll().decide(at) }
+  require if census.boards[lower].landing.status is :decided(verdict) {
+    verdict == census.roll().decide(lower)
+  }
+
+  require if census.boards[upper].landing.status is :decided(verdict) {
+    verdict == census.roll().decide(upper)
   }
 
   claim swapped_pairs(census).has((lower, upper))
     == (census.boards[lower].landing.memory == upper
       and census.boards[upper].landing.memory == lower)
-}
-
-fn is_disputed(census: Census, at: Size) -> Bool {
-  census.boards[at].landing.status is :decided(:disputed(_))
 }
 
 // Returns whether the loop is closed, with one board for each floor and all of them in service.

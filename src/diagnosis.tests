@@ -60,6 +60,34 @@ test "any two swapped boards are named, even with a landing bypassed" {
   expect swapped_pairs(settled(edit shaft)) == [(lower, upper)]
 }
 
+test "any two swapped boards are named, even if the count leaves their floors in doubt" {
+  lower = each(0..floors - 1)
+  upper = each(lower + 1..floors)
+  var shaft = Shaft.new(floors, 1)
+  shaft.swap(lower, upper)
+  other = each(0..floors)
+  if other == lower or other == upper or each(true, false) {
+    shaft.splice(other)
+  } else {
+    shaft.bypass(other)
+  }
+
+  census = settled(edit shaft)
+  memories = census.roll().memories
+  named = swapped_pairs(census).map(((below, above)) => (memories[below], memories[above]))
+  expect named == [(upper, lower)]
+}
+
+test "a board in doubt isn't paired with one whose floor it can't be on" {
+  var shaft = Shaft.new(4, 1)
+  shaft.fit(0, 3)
+  shaft.kill(2)
+  census = settled(edit shaft)
+  expect census.roll().memories[..2] == census.roll().in_order()[..2].reversed()
+  expect whereabouts(census, 1) == Span { low: 1, high: 2 }
+  expect swapped_pairs(census) == []
+}
+
 test "three boards moved round aren't called a pair" {
   var shaft = Shaft.new(floors, 1)
   shaft.swap(0, 1)

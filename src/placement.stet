@@ -193,6 +193,7 @@ pub fn Roll.decide(self, at: Size) -> Verdict {
 
   // When every landing has answered, no memory, however wrong, can lead a board astray.
   claim if @memories.size == @floor_count and result is :serves(floor) { floor == at }
+  claim if @memories.size == @floor_count and result is :disputed(span) { span.is_only(at) }
 
   known = @known_floors()
   match @memories[at] {
