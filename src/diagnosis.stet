@@ -57,10 +57,9 @@ spec fn belongs_at(census: Census, at: Size, other: Size) -> Bool {
     and span.is_only(floor)
 }
 
-// Whether `pairs` has the board at `lower` with each one before `end` that it has surely changed
-// places with.
-spec fn has_sure_swaps(pairs: [(Size, Size)], census: Census, lower: Size, end: Int) -> Bool {
-  every upper in lower + 1..end {
+// Whether `pairs` has the board at `lower` with each higher one that it's surely swapped with.
+spec fn has_sure_swaps(pairs: [(Size, Size)], census: Census, lower: Size) -> Bool {
+  every upper in lower + 1..census.boards.size {
     if belongs_at(census, lower, upper) and belongs_at(census, upper, lower) {
       pairs.has((lower, upper))
     }
@@ -77,21 +76,16 @@ pub fn swapped_pairs(census: Census) -> List<(Size, Size)> {
   }
 
   // If two boards each have one floor and remember the other's, nothing else can hide the swap.
-  claim every lower in 0..census.boards.size {
-    has_sure_swaps(result, census, lower, census.boards.size)
-  }
+  claim every lower in 0..census.boards.size { has_sure_swaps(result, census, lower) }
 
   roll = census.roll()
   in_order = roll.in_order()
   spans = List.filled_by(census.boards.size, at => whereabouts(census, at))
   var pairs = List<(Size, Size)>()
   for lower in 0..census.boards.size {
-    invariant every done in 0..lower { has_sure_swaps(pairs, census, done, census.boards.size) }
+    invariant every done in 0..lower { has_sure_swaps(pairs, census, done) }
 
     for upper in lower + 1..census.boards.size {
-      invariant every done in 0..lower { has_sure_swaps(pairs, census, done, census.boards.size) }
-      invariant has_sure_swaps(pairs, census, lower, upper)
-
       if not may_be_on(spans[lower], roll.memories[upper]) { continue }
       if not may_be_on(spans[upper], roll.memories[lower]) { continue }
 
