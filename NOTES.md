@@ -1,37 +1,44 @@
 # Notes
 
 ## Open questions about the spec
-- **Where do the counts start?** The spec names nothing that does. Here the elevator's controller
-  sits in the loop, between the return cable and the lowest landing. It supplies the floor list, and
-  the report says only what it can hear. It assigns no floors: each board decides for itself.
-- **What makes a floor ambiguous?** If every landing had to have a board, one count would always be
-  enough. Here a landing may be bypassed, with its cables joined and no board, and no board can see
-  that. So a count means "at least this many floors". Too few boards leave room for doubt, and only
-  too many are a contradiction.
-- **Should a swapped board relearn its floor?** Here it doesn't. It keeps its memory, serves no floor
-  and is reported, until a mechanic puts it back or wipes it.
-- **May a board trust its neighbors while the count is short?** The spec says that known neighbors
-  count, so it does. But some faults together look exactly like a milder one, and can then give a
-  board the wrong floor, or a wrong line in the report. It takes a bypassed, dead or unreachable board,
-  and at the same time one of these:
-  - a board on an unlisted landing, which makes up the count
-  - a board that remembers a wrong floor which still fits between its neighbors', as a second-hand or
-    moved board may. One swap of two remembering boards is caught, even if one is out of reach.
-
-  Waiting for a full count would rule out the second kind, but one bypass would then stop every
-  replacement in the shaft.
+None.
 
 ## Rules that must always hold
 1. A new board never guesses. It takes a floor only when the counts and its known neighbors leave
    exactly one, and then it does take it.
 2. When the counts contradict each other, a new board stays unassigned, and I'm told.
 3. A button never calls the car to the wrong floor, however noise, reboots and my repairs are timed,
-   apart from the combined faults above. Two boards in one count never serve the same floor.
-4. Swapped boards are named, and no board's memory changes unless it was blank or I wipe it.
+   apart from the combined faults below. Two boards in one count never serve the same floor.
+4. Swapped boards are named, and no board's memory changes unless it was blank or I wipe it. When every
+   landing answers and none is unlisted, every two boards in each other's places are named as swapped,
+   and exchanging a named pair puts both on the floors that they remember.
 5. Every break is inside the stretch of cable that I'm sent to inspect.
 6. Boards between two breaks are called unreachable, and never working or faulty.
+7. The elevator's controller starts the counts. It sits in the loop, between the return cable and the
+   lowest landing. It supplies the floor list, and the report says only what it can hear. It assigns no
+   floors: each board decides for itself.
+8. A short count is doubt, and only too many boards are a contradiction. A landing may be bypassed, with
+   its cables joined and no board, and no board can see that. So a count means "at least this many
+   floors".
+9. A swapped board doesn't relearn its floor. It keeps its memory, serves no floor and is reported,
+   until a mechanic puts it back or wipes it.
+10. Known neighbors count while the count is short, so one bypass doesn't stop every replacement.
+
+Some faults together look exactly like a milder one, and can then give a board the wrong floor, or a
+wrong line in the report, such as the wrong pair called swapped. It takes a bypassed, dead or unreachable
+board, and at the same time one of these:
+- a board on an unlisted landing, which makes up the count
+- a board that remembers a wrong floor which still fits between its neighbors', as a second-hand or
+  moved board may. One swap of two remembering boards is caught, even if one is out of reach.
 
 ## Other rules that a user would notice
+- Where the table shows a single floor for each of two boards, they're called swapped exactly when each
+  remembers the other's floor, whatever else is in the shaft.
+- Where it shows several floors or `?` for either, they're called swapped if both are out of service and
+  putting the remembered floors in order would exchange theirs, unless one remembers a floor that the
+  other's row rules out. A `?` rules out none. If two boards remember one floor, this can put a board in
+  more than one pair.
+- An out-of-service board that isn't in a pair gets its own line.
 - A board serves no floor from a reboot until it's in an agreed count, or while it's cut off from the
   controller. Another board's reboot doesn't interrupt it.
 - A board that's out of order, or shares its memory with another, isn't a known neighbor. It serves

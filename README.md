@@ -57,7 +57,7 @@ replacement together.
 Each board then decides for itself (src/board.stet, src/placement.stet). Its counts from the bottom and
 the top, and its distance from each board whose floor is known, all limit the floors that it can be on.
 The report is made from what the controller hears, and never from the simulator's knowledge. NOTES.md
-has the choices that the spec left open, and the combined faults that no board can see through.
+has the rules that the spec left open, and the combined faults that no board can see through.
 
 ## What's proved
 For any one count, of any size:
@@ -70,13 +70,20 @@ For any one count, of any size:
 - With as many boards as floors, a board is given the floor at its count or none, whatever any of them
   remembers.
 - No two boards are given the same floor, and a board with a memory is given that floor or none.
+- Two boards that the count puts on one floor each are paired as swapped just when each remembers the
+  other's floor. No pair has a board that remembers a floor which the count rules out for the other.
+- With as many boards as floors, and each board's verdict made from that count, the pairs are just the
+  boards that remember each other's places in it. Printing the pairs and the table is only tested.
 
 Also, no frame or reboot changes a floor that a board has learned.
 
 ## What's only tested
 - That the counts which boards agree on are true. Generated runs of noise, reboots, breaks and repairs
   compare each board with its real floor on every tick, and check that a repaired shaft recovers.
-- That boards which are where they belong stay in service, and that swapped ones are caught and named.
+- That boards which are where they belong stay in service, and that swapped ones are caught, and are
+  named even if their floors are in doubt.
+- That the report's lines name the right boards. Generated mix-ups of swapped, second-hand and new boards
+  compare them with where the boards really are.
 - That the stretch to inspect holds every break, and the boards between two breaks are called unreachable.
 - The scenario reader, the report's wording, and the refusal of damaged frames. Frames carry a 32-bit
   checksum and signatures are 64-bit digests, so both guard against accidents and not against attackers.
