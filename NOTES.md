@@ -1,7 +1,12 @@
 # Notes
 
 ## Open questions about the spec
-None.
+- **With too many boards, should every board stop serving?** Rule 3 can't always hold otherwise. After
+  `floors G 1 2`, `unlisted M below G` and `swap M G`, the board on M calls the car to G. Its count is
+  exactly that of `unlisted M above G`, where the same board is on G, and the ticket on swapped boards
+  has a case that keeps it in service there. A second-hand or moved board among new ones can look as
+  harmless. Today a board stops whenever the count shows that it may have been moved, and otherwise
+  serves. Stopping them all would close the gap, but one unlisted landing would then stop the shaft.
 
 ## Rules that must always hold
 1. A new board never guesses. It takes a floor only when the counts and its known neighbors leave
@@ -46,7 +51,8 @@ board, and at the same time one of these:
 - The same goes for the last remembering board before an opening, in a short count, if its floor
   needs a bypass just behind it. It may have been swapped with an unreachable board.
 - A new board doesn't take a floor that another board in the count remembers.
-- With too many boards, those that remember their floors in order stay in service.
+- With too many boards, a known neighbor stays in service if there's a board for every floor below it
+  and above it. If two such boards have too few between them, both stop, as either may have been moved.
 - A dead board looks like a break on each side of it, so it's reported as unreachable.
 - Where the boards beside an opening are in doubt, the unreachable floors are all those that may be.
 - A cable that delivers no sound frame for 32 ticks counts as broken, even if noise is the cause.

@@ -44,6 +44,8 @@ fn Roll.possible_span(self, known: [Size?], at: Size) -> Span {
     (result.low <= floor <= result.high) == is_possible(self, known, at, floor)
   }
 
+  claim result.low >= at and result.high <= @floor_count - (@memories.size - at)
+
   var span = @counted_span(at)
   for other, memory in known {
     invariant every floor: Int {
@@ -147,12 +149,43 @@ fn Roll.decide_new(self, known: [Size?], at: Size) -> Verdict {
   if @memories.has(floor) { :neighbors_conflict } else { :serves(floor) }
 }
 
+// With too many boards, returns whether the one at `at` leaves a board for every floor below this
+// one, and for every floor above it.
+fn Roll.leaves_enough(self, at: Size, floor: Size) -> Bool {
+  floor <= at and @floor_count - floor <= @memories.size - at
+}
+
+// With too many boards, returns whether unlisted landings alone could explain why the one at `at`
+// is on this floor. If two known boards have too few between them, either may have been moved.
+fn Roll.fits_long_count(self, known: [Size?], at: Size, floor: Size) -> Bool {
+  claim result
+    == (floor < @floor_count and @leaves_enough(at, floor) and every other, memory in known {
+      if memory is some(other_floor) and @leaves_enough(other, other_floor) {
+        (floor - other_floor).abs() <= (at - other).abs()
+      }
+    })
+
+  if floor >= @floor_count or not @leaves_enough(at, floor) { return false }
+  for other, memory in known {
+    some(other_floor) = memory else continue
+    has_too_few_between = (floor - other_floor).abs() > (at - other).abs()
+    if has_too_few_between and @leaves_enough(other, other_floor) { return false }
+  }
+
+  true
+}
+
 fn Roll.decide_remembering(self, known: [Size?], at: Size, floor: Size) -> Verdict {
   counted = @counted_span(at)
   possible = @possible_span(known, at)
 
-  // Counts that contradict each other say nothing, so one extra board doesn't stop the whole shaft.
-  fits_counts = if counted.is_empty() { floor < @floor_count } else { counted.has(floor) }
+  // One extra board doesn't stop the whole shaft, though the counts contradict each other.
+  fits_counts = if counted.is_empty() {
+    @fits_long_count(known, at, floor)
+  } else {
+    counted.has(floor)
+  }
+
   span = if possible.is_empty() { counted } else { possible }
   if (known[at] is not none and fits_counts) or span.is_only(floor) {
     :serves(floor)
@@ -194,6 +227,16 @@ pub fn Roll.decide(self, at: Size) -> Verdict {
   // When every landing has answered, no memory, however wrong, can lead a board astray.
   claim if @memories.size == @floor_count and result is :serves(floor) { floor == at }
   claim if @memories.size == @floor_count and result is :disputed(span) { span.is_only(at) }
+
+  // With too many, only a known board serves, and it leaves no floor below or above it bare.
+  claim if @memories.size > @floor_count and result is :serves(floor) {
+    at >= floor and @memories.size - 1 - at >= @floor_count - 1 - floor
+  }
+
+  claim if @memories.size > @floor_count and @memories[at] is some(floor) {
+    (result is :serves(_))
+      == (@known_floors()[at] == floor and @fits_long_count(@known_floors(), at, floor))
+  }
 
   known = @known_floors()
   match @memories[at] {
@@ -241,5 +284,13 @@ pub proof fn no_floor_is_served_twice(roll: Roll, lower: Size, upper: Size) {
     prove if is_possible(roll, known, lower, floor) and is_possible(roll, known, upper, floor) {
       is_possible(roll, known, lower, floor - 1) or is_possible(roll, known, upper, floor + 1)
     }
+  }
+}
+
+// With too many boards, any two in service have a board between them for each floor between theirs.
+pub proof fn a_long_count_skips_no_floor(roll: Roll, lower: Size, upper: Size) {
+  require lower < upper < roll.memories.size, roll.memories.size > roll.floor_count
+  claim if roll.decide(lower) is :serves(low) and roll.decide(upper) is :serves(high) {
+    high - low <= upper - lower
   }
 }

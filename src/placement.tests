@@ -136,3 +136,50 @@ test "a bypass farther from the opening costs no board its floor" {
   roll = Roll { floor_count: 8, memories: [0, 2, 3, 4, 5, 7], gap: 3 }
   for at, memory in roll.memories { expect roll.decide(at) is :serves(floor) and floor == memory }
 }
+
+test "with too many boards, one that leaves too few for the other floors serves nothing" {
+  // Only two boards are below the 3, and only one is above the 0.
+  expect verdicts(4, "0?3??")[2] is :disputed(_)
+  expect verdicts(3, "??0?")[2] is :disputed(_)
+  expect verdicts(4, "0?3??")[0] == :serves(0)
+
+  // No board is between the 1 and the 3 for floor 2, so one of them has been moved.
+  expect verdicts(4, "0?13?").map(verdict => verdict is :serves(_))
+    == [true, false, false, false, false]
+}
+
+// Returns every way to wire four floors with this many unlisted landings, which are none.
+fn long_shafts(unlisted: Size) -> List<List<Size?>> {
+  layouts(4 + unlisted, 4).map(places => List.filled_by(4 + unlisted, at => places.find(at)))
+}
+
+fn is_unmixed(memories: [Size?], landings: [Size?]) -> Bool {
+  every at, memory in memories { memory is none or memory == landings[at] }
+}
+
+test "with too many boards, one wrong memory is only served if the count shows no sign of it" {
+  shafts = long_shafts(each(1, 2))
+  for landings in shafts {
+    for blank in 0..16 {
+      at_home: List<Size?> = landings.map(landing => {
+        if landing is some(floor) and landings_in(blank).has(floor) { none } else { landing }
+      })
+
+      for place in 0..landings.size {
+        for remembered in 0..4 {
+          var memories = copy at_home
+          memories[place] = remembered
+          roll = Roll { floor_count: 4, memories }
+          looks_unmixed = shafts.any(other => is_unmixed(memories, other))
+          for at, memory in memories {
+            if roll.decide(at) is :serves(floor) {
+              expect floor == memory and (floor == landings[at] or looks_unmixed)
+            } else {
+              expect memory is none or not looks_unmixed
+            }
+          }
+        }
+      }
+    }
+  }
+}

@@ -209,3 +209,51 @@ test "no button calls the wrong floor after a swap, even if breaks hide one of t
   if replaced != first and replaced != second { shaft.fit(replaced, none) }
   shaft.run_and_watch(2 * patience)
 }
+
+test "with too many boards, no button calls the wrong floor after a swap of remembering boards" (
+  unlisted: Cable,
+  first: Place,
+  second: Place,
+  replaced: Place,
+  cut: Cable?,
+  noise: Noise,
+  seed: Int,
+) {
+  var shaft = Shaft.new(floors, seed)
+  shaft.noise = noise
+  shaft.swap(first, second)
+  if replaced != first and replaced != second { shaft.fit(replaced, none) }
+  shaft.splice(unlisted)
+  if cut is some(cable) { shaft.set_cut(cable, true) }
+  for _ in 0..100 {
+    shaft.flicker()
+    for place, socket in shaft.sockets {
+      if socket is :live(board) and board.floor() is some(floor) {
+        expect place == if floor < unlisted { floor } else { floor + 1 }
+      }
+    }
+  }
+
+  in_service = shaft.served_once_settled().bytes.count(byte => byte != '-')
+  expect in_service == floors - Set.of([first, second, replaced]).size + Int(first == second)
+}
+
+test "a moved board doesn't serve its old floor just because there are too many boards" {
+  var shaft = Shaft.new(5, 1)
+  shaft.swap(3, 4)
+  shaft.fit(4, none)
+  shaft.splice(1)
+  expect shaft.served_once_settled() == "0-----"
+  shaft.bypass(1)
+  expect shaft.served_once_settled() == "0-12--"
+}
+
+// NOTES.md has this as an open question.
+test "a board that changes places with an unlisted neighbor can't be told from one that didn't" {
+  var unmixed = Shaft.new(3, 1), mixed = Shaft.new(3, 1)
+  unmixed.splice(1)
+  mixed.splice(0)
+  mixed.swap(0, 1)
+  for place in 0..2 { unmixed.reboot(place) }
+  expect mixed.settle() == unmixed.settle()
+}
