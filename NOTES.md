@@ -46,10 +46,13 @@ board, and at the same time one of these:
 - An out-of-service board that isn't in a pair gets its own line.
 - A board serves no floor from a reboot until it's in an agreed count, or while it's cut off from the
   controller. Another board's reboot doesn't interrupt it.
-- A board that's out of order, or shares its memory with another, isn't a known neighbor. It serves
-  its floor only if the counts and the known neighbors put it exactly there.
+- A board isn't a known neighbor if putting the remembered floors in order would change its own, if it
+  shares its memory with another, or if it's called swapped. It serves its floor only if the counts and
+  the known neighbors put it exactly there.
 - The same goes for the last remembering board before an opening, in a short count, if its floor
   needs a bypass just behind it. It may have been swapped with an unreachable board.
+- Any other board with a memory is a known neighbor, even one that's called misplaced. If it leaves a
+  new board no room, that's reported as a contradiction, even when every landing answers.
 - A new board doesn't take a floor that another board in the count remembers.
 - With too many boards, a known neighbor stays in service if there's a board for every floor below it
   and above it. If two such boards have too few between them, both stop, as either may have been moved.

@@ -117,9 +117,19 @@ fn Roll.suspects_at_gap(self) -> List<Int> {
   suspects
 }
 
+// Returns whether there's a board for each floor, and this one and another are in each other's
+// places.
+fn Roll.has_changed_places(self, at: Size) -> Bool {
+  floor = @memories[at] else return false
+  @memories.size == @floor_count
+    and floor != at
+    and @memories.get(floor) is some(other)
+    and other == at
+}
+
 // Returns the memories that others may rely on. Swaps only move the remembered floors about, so a
-// board that sorting would leave alone is at home. Of two that remember one floor, neither is
-// known.
+// board that sorting would leave alone is at home, unless a second-hand or new one has shifted the
+// order. Of two that remember one floor, neither is known.
 fn Roll.known_floors(self) -> List<Size?> {
   claim result.size == @memories.size
   claim every at, floor in result { floor is none or floor == @memories[at] }
@@ -132,7 +142,7 @@ fn Roll.known_floors(self) -> List<Size?> {
   suspects = @suspects_at_gap()
   for at, memory in @memories {
     is_known = memory is some(floor) and known[at] == memory and not repeated.has(floor)
-    if not is_known or suspects.has(at) { known[at] = none }
+    if not is_known or suspects.has(at) or @has_changed_places(at) { known[at] = none }
   }
 
   known

@@ -183,3 +183,24 @@ test "with too many boards, one wrong memory is only served if the count shows n
     }
   }
 }
+
+// Returns every way for this many boards to be new, or to remember one of five floors.
+fn all_memories(board_count: Size) -> List<List<Size?>> {
+  if board_count == 0 { return [[]] }
+  choices: List<Size?> = [none, 0, 1, 2, 3, 4]
+  all_memories(board_count - 1).flat_map(below => choices.map(memory => below + [memory]))
+}
+
+test "in every full count of five, swapped boards and spare copies cost no new board its floor" {
+  for memories in all_memories(5) {
+    is_explained = every at, memory in memories {
+      if memory is some(floor) { memories[floor] == at or memories[floor] == floor }
+    }
+
+    for at, memory in memories {
+      if is_explained and memory is none {
+        expect Roll { floor_count: 5, memories }.decide(at) == :serves(at)
+      }
+    }
+  }
+}

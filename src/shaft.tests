@@ -156,6 +156,16 @@ test "a board that has been taken out doesn't make up for a bypass in a later co
 type MixUp = swap(Place, Place) | spare(Place, Place) | replace(Place) | wipe(Place) | flicker
 type MixUps = List<(MixUp, Pause)> where it.size <= 16
 
+fn Shaft.mix_up(edit self, mix_up: MixUp) {
+  match mix_up {
+    :swap(first, second) => @swap(first, second)
+    :spare(place, memory) => @fit(place, memory)
+    :replace(place) => @fit(place, none)
+    :wipe(place) => @wipe(place)
+    :flicker => @act(:flicker)
+  }
+}
+
 test "with every landing in reach, no mix-up of boards makes a button call the wrong floor" (
   steps: MixUps,
   cut: Cable?,
@@ -166,14 +176,7 @@ test "with every landing in reach, no mix-up of boards makes a button call the w
   shaft.noise = noise
   if cut is some(cable) { shaft.set_cut(cable, true) }
   for (mix_up, pause) in steps {
-    match mix_up {
-      :swap(first, second) => shaft.swap(first, second)
-      :spare(place, memory) => shaft.fit(place, memory)
-      :replace(place) => shaft.fit(place, none)
-      :wipe(place) => shaft.wipe(place)
-      :flicker => shaft.act(:flicker)
-    }
-
+    shaft.mix_up(mix_up)
     shaft.run_and_watch(pause)
   }
 
@@ -256,4 +259,57 @@ test "a board that changes places with an unlisted neighbor can't be told from o
   mixed.swap(0, 1)
   for place in 0..2 { unmixed.reboot(place) }
   expect mixed.settle() == unmixed.settle()
+}
+
+test "a swapped board doesn't keep a new one from its floor" {
+  // The second-hand board puts the 3 second in order, which is where it sits.
+  var shaft = Shaft.new(5, 1)
+  shaft.swap(1, 3)
+  shaft.fit(0, 4)
+  shaft.fit(2, none)
+  expect shaft.served_once_settled() == "--2-4"
+}
+
+// Returns whether the notes let the board at `place` keep the new one at `new_place` from its
+// floor, when every landing answers.
+fn stands_in_the_way(memories: [Size?], place: Size, new_place: Size) -> Bool {
+  floor = memories[place] else return false
+  if floor == new_place { return true }
+  is_shared = memories.count(memory => memory == floor) > 1
+  is_swapped = memories[floor] == place
+  is_in_order = memories[..place].count(memory => memory is not none)
+    == memories.count(memory => memory is some(other) and other < floor)
+  leaves_no_room = if place < new_place { floor > place } else { floor < place }
+  leaves_no_room and is_in_order and not is_shared and not is_swapped
+}
+
+fn Shaft.memories(self) -> List<Size?> {
+  @sockets.map(socket => if socket is :live(board) { board.landing.memory } else { none })
+}
+
+test "among moved and second-hand boards, a new one takes its floor unless another is in the way" (
+  steps: MixUps,
+  replaced: Place,
+  cut: Cable?,
+  noise: Noise,
+  seed: Int,
+) {
+  var shaft = Shaft.new(floors, seed)
+  shaft.noise = noise
+  if cut is some(cable) { shaft.set_cut(cable, true) }
+  for (mix_up, _) in steps { shaft.mix_up(mix_up) }
+  shaft.fit(replaced, none)
+  before = shaft.memories()
+  served = shaft.served_once_settled()
+  after = shaft.memories()
+  shaft.expect_no_wrong_floor()
+  for place, memory in before {
+    if memory is not none {
+      expect after[place] == memory
+    } else if after[place] is none {
+      expect any other in 0..floors { stands_in_the_way(after, other, place) }
+    } else {
+      expect after[place] == place and served[place] != '-' and not before.has(place)
+    }
+  }
 }
