@@ -1,5 +1,6 @@
 // The rule by which a board works out its floor. Floors are positions in the building's floor list,
 // from 0 at the bottom.
+part neighbors
 
 // The boards that answered one count, from the bottom up, with the floor that each remembers. A
 // landing that's bypassed or out of reach isn't in it, so there may be fewer boards than floors.
@@ -58,94 +59,6 @@ fn Roll.possible_span(self, known: [Size?], at: Size) -> Span {
   }
 
   span
-}
-
-// Returns the memories as they'd be if the boards that have one were put back in order.
-pub fn Roll.in_order(self) -> List<Size?> {
-  var descending = @memories.filter_map(memory => memory).sorted().reversed()
-  @memories.map(memory => if memory is none { none } else { descending.pop() })
-}
-
-// Returns the floors that more than one board remembers.
-fn Roll.repeated_floors(self) -> Set<Size> {
-  claim every upper in 0..@memories.size {
-    every lower in 0..upper {
-      if @memories[upper] is some(floor) and @memories[lower] == floor { result.has(floor) }
-    }
-  }
-
-  var seen = Set<Size>(), repeated = Set<Size>()
-  for at, memory in @memories {
-    invariant every lower in 0..at {
-      if @memories[lower] is some(floor) { seen.has(floor) }
-    }
-
-    invariant every upper in 0..at {
-      every lower in 0..upper {
-        if @memories[upper] is some(floor) and @memories[lower] == floor { repeated.has(floor) }
-      }
-    }
-
-    some(floor) = memory else continue
-    if seen.has(floor) { repeated.add(floor) } else { seen.add(floor) }
-  }
-
-  repeated
-}
-
-// Returns the positions of the boards that may have changed places with an unreachable one. Such a
-// board is the last with a memory before the opening, and it remembers a floor farther on than the
-// boards behind it account for. A bypass just behind it looks the same.
-fn Roll.suspects_at_gap(self) -> List<Int> {
-  var suspects = List<Int>()
-  gap = @gap else return suspects
-  if @memories.size >= @floor_count { return suspects }
-
-  // For each board with a memory, how many landings would have to be missing below it.
-  var lower = List<(Int, Int)>(), upper = List<(Int, Int)>()
-  for at, memory in @memories {
-    some(floor) = memory else continue
-    if at < gap { lower.push((at, floor - at)) } else { upper.push((at, floor - at)) }
-  }
-
-  if lower.pop() is some((at, missing)) and missing > (lower.last()?.1 else 0) { suspects.push(at) }
-  all_missing = @floor_count - @memories.size
-  if upper.first() is some((at, missing)) and missing < (upper.get(1)?.1 else all_missing) {
-    suspects.push(at)
-  }
-
-  suspects
-}
-
-// Returns whether there's a board for each floor, and this one and another are in each other's
-// places.
-fn Roll.has_changed_places(self, at: Size) -> Bool {
-  floor = @memories[at] else return false
-  @memories.size == @floor_count
-    and floor != at
-    and @memories.get(floor) is some(other)
-    and other == at
-}
-
-// Returns the memories that others may rely on. Swaps only move the remembered floors about, so a
-// board that sorting would leave alone is at home, unless a second-hand or new one has shifted the
-// order. Of two that remember one floor, neither is known.
-fn Roll.known_floors(self) -> List<Size?> {
-  claim result.size == @memories.size
-  claim every at, floor in result { floor is none or floor == @memories[at] }
-  claim every at, floor in result {
-    floor is none or every other, memory in @memories { other == at or memory != floor }
-  }
-
-  var known = @in_order()
-  repeated = @repeated_floors()
-  suspects = @suspects_at_gap()
-  for at, memory in @memories {
-    is_known = memory is some(floor) and known[at] == memory and not repeated.has(floor)
-    if not is_known or suspects.has(at) or @has_changed_places(at) { known[at] = none }
-  }
-
-  known
 }
 
 fn Roll.decide_new(self, known: [Size?], at: Size) -> Verdict {
