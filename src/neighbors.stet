@@ -1,10 +1,79 @@
 // Chooses the known neighbors: the boards whose memories the others may rely on.
 part of placement
 
+// How many of these boards have a memory.
+spec fn remembering(memories: [Size?]) -> Int { memories.count(memory => memory is not none) }
+
+// How many of them remember a floor below this one.
+spec fn remembering_below(memories: [Size?], floor: Int) -> Int {
+  memories.count(memory => memory is some(other) and other < floor)
+}
+
+// Whether putting the remembered floors in order would give this one to the board at `at`.
+spec fn sorts_to(memories: [Size?], at: Int, floor: Int) -> Bool {
+  0 <= at < memories.size
+    and remembering_below(memories, floor) <= remembering(memories[..at])
+    and remembering(memories[..at]) < remembering_below(memories, floor + 1)
+}
+
+proof fn blanks_are_not_counted(memories: [Size?], floor: Int) {
+  claim memories.filter_map(memory => memory).size == remembering(memories)
+  claim memories.filter_map(memory => memory).count(other => other < floor)
+    == remembering_below(memories, floor)
+}
+
+proof fn sorted_position(floors: [Size], at: Int) {
+  require 0 <= at < floors.size, floors.is_sorted()
+  claim floors.count(other => other < floors[at])
+    <= at
+    < floors.count(other => other < floors[at] + 1)
+
+  prove floors == floors[..at] + floors[at..]
+  prove floors[at..].count(other => other < floors[at]) == 0
+  prove floors == floors[..at + 1] + floors[at + 1..]
+  prove floors[..at + 1].count(other => other < floors[at] + 1) == at + 1
+}
+
 // Returns the memories as they'd be if the boards that have one were put back in order.
 pub fn Roll.in_order(self) -> List<Size?> {
-  var descending = @memories.filter_map(memory => memory).sorted().reversed()
-  @memories.map(memory => if memory is none { none } else { descending.pop() })
+  claim never panics
+  claim result.size == @memories.size
+  claim every at, memory in result {
+    (memory is none) == (@memories[at] is none)
+      and if memory is some(floor) { sorts_to(@memories, at, floor) }
+  }
+
+  ascending = @memories.filter_map(memory => memory).sorted()
+  var ordered = copy @memories, used = 0
+  for at, memory in @memories {
+    invariant used == remembering(@memories[..at]) and ordered.size == @memories.size
+    invariant every other in 0..ordered.size {
+      (ordered[other] is none) == (@memories[other] is none)
+    }
+
+    invariant every done in 0..at {
+      if ordered[done] is some(floor) { sorts_to(@memories, done, floor) }
+    }
+
+    if memory is none { continue }
+    prove used < ascending.size by {
+      blanks_are_not_counted(@memories, 0)
+      prove @memories == @memories[..at + 1] + @memories[at + 1..]
+      prove remembering(@memories[..at + 1]) == used + 1
+    }
+
+    floor = ascending[used]
+    prove sorts_to(@memories, at, floor) by {
+      sorted_position(ascending, used)
+      blanks_are_not_counted(@memories, floor)
+      blanks_are_not_counted(@memories, floor + 1)
+    }
+
+    ordered[at] = floor
+    used += 1
+  }
+
+  ordered
 }
 
 // Returns the floors that more than one board remembers.
@@ -14,6 +83,8 @@ fn Roll.repeated_floors(self) -> Set<Size> {
       if @memories[upper] is some(floor) and @memories[lower] == floor { result.has(floor) }
     }
   }
+
+  claim every floor in result { @memories.count(memory => memory == floor) > 1 }
 
   var seen = Set<Size>(), repeated = Set<Size>()
   for at, memory in @memories {
@@ -26,6 +97,9 @@ fn Roll.repeated_floors(self) -> Set<Size> {
         if @memories[upper] is some(floor) and @memories[lower] == floor { repeated.has(floor) }
       }
     }
+
+    invariant every floor in seen { @memories[..at].count(other => other == floor) > 0 }
+    invariant every floor in repeated { @memories[..at].count(other => other == floor) > 1 }
 
     some(floor) = memory else continue
     if seen.has(floor) { repeated.add(floor) } else { seen.add(floor) }
