@@ -108,28 +108,75 @@ fn Roll.repeated_floors(self) -> Set<Size> {
   repeated
 }
 
-// Returns the positions of the boards that may have changed places with an unreachable one. Such a
-// board is the last with a memory before the opening, and it remembers a floor farther on than the
-// boards behind it account for. A bypass just behind it looks the same.
-fn Roll.suspects_at_gap(self) -> List<Int> {
-  var suspects = List<Int>()
-  gap = @gap else return suspects
-  if @memories.size >= @floor_count { return suspects }
-
-  // For each board with a memory, how many landings would have to be missing below it.
-  var lower = List<(Int, Int)>(), upper = List<(Int, Int)>()
-  for at, memory in @memories {
-    some(floor) = memory else continue
-    if at < gap { lower.push((at, floor - at)) } else { upper.push((at, floor - at)) }
+// Whether none of the boards from `low` up to `high`, but not including it, has a memory.
+spec fn are_new(memories: [Size?], low: Int, high: Int) -> Bool {
+  every at, memory in memories {
+    if low <= at < high { memory is none }
   }
+}
 
-  if lower.pop() is some((at, missing)) and missing > (lower.last()?.1 else 0) { suspects.push(at) }
-  all_missing = @floor_count - @memories.size
-  if upper.first() is some((at, missing)) and missing < (upper.get(1)?.1 else all_missing) {
-    suspects.push(at)
+// Whether this floor is too high for the board at `at` unless a landing is missing between it and
+// the next board down that has a memory, or the bottom of the shaft.
+spec fn needs_bypass_below(roll: Roll, at: Int, floor: Int) -> Bool {
+  (floor > at or not are_new(roll.memories, 0, at)) and every other, memory in roll.memories {
+    if other < at and memory is some(behind) and are_new(roll.memories, other + 1, at) {
+      floor - behind > at - other
+    }
   }
+}
 
-  suspects
+spec fn needs_bypass_above(roll: Roll, at: Int, floor: Int) -> Bool {
+  (roll.floor_count - floor > roll.memories.size - at
+      or not are_new(roll.memories, at + 1, roll.memories.size))
+    and every other, memory in roll.memories {
+      if other > at and memory is some(behind) and are_new(roll.memories, at + 1, other) {
+        behind - floor > other - at
+      }
+    }
+}
+
+// Whether the board at `at` may have changed places with an unreachable one. Such a board is the
+// last with a memory before the opening, and it remembers a floor farther on than the boards behind
+// it account for. A bypass just behind it looks the same.
+spec fn is_suspect(roll: Roll, at: Int, floor: Int) -> Bool {
+  gap = roll.gap else return false
+  roll.memories.size < roll.floor_count
+    and if at < gap {
+      are_new(roll.memories, at + 1, gap) and needs_bypass_below(roll, at, floor)
+    } else {
+      are_new(roll.memories, gap, at) and needs_bypass_above(roll, at, floor)
+    }
+}
+
+fn Roll.is_suspect_at_gap(self, at: Size, floor: Size) -> Bool {
+  require at < @memories.size
+  claim result == is_suspect(self, at, floor)
+
+  gap = @gap else return false
+  if @memories.size >= @floor_count { return false }
+
+  if at < gap {
+    if @memories[at + 1..min(gap, @memories.size)].any(memory => memory is not none) {
+      return false
+    }
+
+    for other in reverse 0..at {
+      invariant are_new(@memories, other, at)
+
+      if @memories[other] is some(behind) { return floor - behind > at - other }
+    }
+
+    floor > at
+  } else {
+    if @memories[gap..at].any(memory => memory is not none) { return false }
+    for other in at + 1..@memories.size {
+      invariant are_new(@memories, at + 1, other)
+
+      if @memories[other] is some(behind) { return behind - floor > other - at }
+    }
+
+    @floor_count - floor > @memories.size - at
+  }
 }
 
 // Returns whether there's a board for each floor, and this one and another are in each other's
@@ -142,9 +189,38 @@ fn Roll.has_changed_places(self, at: Size) -> Bool {
     and other == at
 }
 
-// Returns the memories that others may rely on. Swaps only move the remembered floors about, so a
-// board that sorting would leave alone is at home, unless a second-hand or new one has shifted the
-// order. Of two that remember one floor, neither is known.
+// Whether the board at `at` is a known neighbor, if it remembers this floor. Swaps only move the
+// remembered floors about, so a board that sorting would leave alone is at home, unless a
+// second-hand or new one has shifted the order. Of two that remember one floor, neither is known.
+spec fn is_known(roll: Roll, at: Int, floor: Int) -> Bool {
+  sorts_to(roll.memories, at, floor)
+    and roll.memories.count(memory => memory is some(other) and other == floor) == 1
+    and not is_suspect(roll, at, floor)
+    and not is_exchanged(roll, at, floor)
+}
+
+// Whether every landing answered, and the board on this floor remembers the one at `at`.
+spec fn is_exchanged(roll: Roll, at: Int, floor: Int) -> Bool {
+  roll.memories.size == roll.floor_count
+    and floor != at
+    and 0 <= floor < roll.memories.size
+    and roll.memories[floor] is some(other)
+    and other == at
+}
+
+proof fn sorts_to_one_floor(memories: [Size?], at: Int, first: Int, second: Int) {
+  claim if sorts_to(memories, at, first) and sorts_to(memories, at, second) { first == second }
+
+  prove if first < second {
+    remembering_below(memories, first + 1) <= remembering_below(memories, second)
+  }
+
+  prove if second < first {
+    remembering_below(memories, second + 1) <= remembering_below(memories, first)
+  }
+}
+
+// Returns the memories that others may rely on.
 fn Roll.known_floors(self) -> List<Size?> {
   claim result.size == @memories.size
   claim every at, floor in result { floor is none or floor == @memories[at] }
@@ -152,12 +228,37 @@ fn Roll.known_floors(self) -> List<Size?> {
     floor is none or every other, memory in @memories { other == at or memory != floor }
   }
 
-  var known = @in_order()
+  claim every at, memory in @memories {
+    if memory is some(floor) { (result[at] is not none) == is_known(self, at, floor) }
+  }
+
+  in_order = @in_order()
   repeated = @repeated_floors()
-  suspects = @suspects_at_gap()
+  var known = copy @memories
   for at, memory in @memories {
-    is_known = memory is some(floor) and known[at] == memory and not repeated.has(floor)
-    if not is_known or suspects.has(at) or @has_changed_places(at) { known[at] = none }
+    invariant known.size == @memories.size
+    invariant every later in at..known.size { known[later] == @memories[later] }
+    invariant every done in 0..at { known[done] is none or known[done] == @memories[done] }
+    invariant every done in 0..at {
+      if @memories[done] is some(floor) { (known[done] is not none) == is_known(self, done, floor) }
+    }
+
+    invariant every done in 0..at {
+      if known[done] is some(floor) { not repeated.has(floor) }
+    }
+
+    some(floor) = memory else continue
+    prove (in_order[at] == floor) == sorts_to(@memories, at, floor) by {
+      sorts_to_one_floor(@memories, at, floor, in_order[at] else 0)
+    }
+
+    prove repeated.has(floor)
+      == (@memories.count(each_one => each_one is some(other) and other == floor) != 1)
+    is_in_doubt = in_order[at] != floor
+      or repeated.has(floor)
+      or @is_suspect_at_gap(at, floor)
+      or @has_changed_places(at)
+    if is_in_doubt { known[at] = none }
   }
 
   known
