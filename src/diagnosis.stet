@@ -66,6 +66,17 @@ spec fn has_sure_swaps(pairs: [(Size, Size)], census: Census, lower: Size) -> Bo
   }
 }
 
+// Whether these two are surely swapped, or at least neither has the memory that `in_order` gives
+// it.
+spec fn has_grounds(census: Census, in_order: [Size?], lower: Size, upper: Size) -> Bool {
+  opaque
+  lower < upper < census.boards.size
+    and in_order.size == census.boards.size
+    and ((belongs_at(census, lower, upper) and belongs_at(census, upper, lower))
+      or (in_order[lower] != census.boards[lower].landing.memory
+        and in_order[upper] != census.boards[upper].landing.memory))
+}
+
 // Returns each pair of boards that remember each other's floors, with the lower board first.
 pub fn swapped_pairs(census: Census) -> List<(Size, Size)> {
   // No board is sent to the place of one that can't be on its floor.
@@ -78,14 +89,37 @@ pub fn swapped_pairs(census: Census) -> List<(Size, Size)> {
   // If two boards each have one floor and remember the other's, nothing else can hide the swap.
   claim every lower in 0..census.boards.size { has_sure_swaps(result, census, lower) }
 
+  // Any other pair is of two boards that putting the remembered floors in order would change.
+  claim every (lower, upper) in result {
+    has_grounds(census, census.roll().in_order(), lower, upper)
+  }
+
   roll = census.roll()
   in_order = roll.in_order()
   spans = List.filled_by(census.boards.size, at => whereabouts(census, at))
   var pairs = List<(Size, Size)>()
   for lower in 0..census.boards.size {
     invariant every done in 0..lower { has_sure_swaps(pairs, census, done) }
+    invariant every (a, b) in pairs {
+      a < b < census.boards.size and may_belong_at(census, a, b) and may_belong_at(census, b, a)
+    }
+
+    invariant every (a, b) in pairs { has_grounds(census, in_order, a, b) }
 
     for upper in lower + 1..census.boards.size {
+      invariant every done in 0..lower { has_sure_swaps(pairs, census, done) }
+      invariant every done in lower + 1..upper {
+        if belongs_at(census, lower, done) and belongs_at(census, done, lower) {
+          pairs.has((lower, done))
+        }
+      }
+
+      invariant every (a, b) in pairs {
+        a < b < census.boards.size and may_belong_at(census, a, b) and may_belong_at(census, b, a)
+      }
+
+      invariant every (a, b) in pairs { has_grounds(census, in_order, a, b) }
+
       if not may_be_on(spans[lower], roll.memories[upper]) { continue }
       if not may_be_on(spans[upper], roll.memories[lower]) { continue }
 
@@ -115,6 +149,32 @@ fn is_one_floor(floors: Span?) -> Bool { floors is some(span) and span.low == sp
 
 fn is_disputed(census: Census, at: Size) -> Bool {
   census.boards[at].landing.status is :decided(:disputed(_))
+}
+
+// A board that's called swapped is never a known neighbor, however long or short the count is.
+pub proof fn a_swapped_board_is_not_trusted(census: Census, lower: Size, upper: Size) {
+  require lower < upper < census.boards.size, swapped_pairs(census).has((lower, upper))
+  require if census.boards[lower].landing.status is :decided(verdict) {
+    verdict == census.roll().decide(lower)
+  }
+
+  require if census.boards[upper].landing.status is :decided(verdict) {
+    verdict == census.roll().decide(upper)
+  }
+
+  claim census.boards[lower].landing.memory is some(floor)
+    and not placement.is_known(census.roll(), lower, floor)
+  claim census.boards[upper].landing.memory is some(floor)
+    and not placement.is_known(census.roll(), upper, floor)
+
+  spec roll = census.roll()
+  if roll.memories[lower] is some(floor) {
+    placement.a_known_board_is_alone_and_in_order(roll, lower, floor)
+  }
+
+  if roll.memories[upper] is some(floor) {
+    placement.a_known_board_is_alone_and_in_order(roll, upper, floor)
+  }
 }
 
 // When every landing answers, a board's position in the count is its floor. The pairs are then just

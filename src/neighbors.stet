@@ -192,7 +192,7 @@ fn Roll.has_changed_places(self, at: Size) -> Bool {
 // Whether the board at `at` is a known neighbor, if it remembers this floor. Swaps only move the
 // remembered floors about, so a board that sorting would leave alone is at home, unless a
 // second-hand or new one has shifted the order. Of two that remember one floor, neither is known.
-spec fn is_known(roll: Roll, at: Int, floor: Int) -> Bool {
+pub spec fn is_known(roll: Roll, at: Int, floor: Int) -> Bool {
   sorts_to(roll.memories, at, floor)
     and roll.memories.count(memory => memory is some(other) and other == floor) == 1
     and not is_suspect(roll, at, floor)
@@ -262,4 +262,15 @@ fn Roll.known_floors(self) -> List<Size?> {
   }
 
   known
+}
+
+pub proof fn a_known_board_is_alone_and_in_order(roll: Roll, at: Size, floor: Size) {
+  require at < roll.memories.size, roll.memories[at] == floor
+  claim if is_known(roll, at, floor) {
+    roll.in_order()[at] == floor
+      and every other, memory in roll.memories { other == at or memory != floor }
+  }
+
+  sorts_to_one_floor(roll.memories, at, floor, roll.in_order()[at] else 0)
+  prove if is_known(roll, at, floor) { roll.known_floors()[at] == floor }
 }

@@ -46,6 +46,9 @@ fn Roll.possible_span(self, known: [Size?], at: Size) -> Span {
   }
 
   claim result.low >= at and result.high <= @floor_count - (@memories.size - at)
+  claim every other, memory in known {
+    if other == at and memory is some(floor) { result.high <= floor <= result.low }
+  }
 
   var span = @counted_span(at)
   for other, memory in known {
@@ -161,6 +164,15 @@ pub fn Roll.decide(self, at: Size) -> Verdict {
       == (@known_floors()[at] == floor and @fits_long_count(@known_floors(), at, floor))
   }
 
+  // A known neighbor serves its floor whenever the counts allow it.
+  claim if @memories[at] is some(floor) and is_known(self, at, floor) {
+    if @counted_span(at).has(floor) {
+      result == :serves(floor)
+    } else {
+      result is :serves(_) or result == :disputed(@counted_span(at))
+    }
+  }
+
   known = @known_floors()
   match @memories[at] {
     some(floor) => @decide_remembering(known, at, floor)
@@ -181,6 +193,19 @@ proof fn floors_rise(actual: [Int], lower: Int, upper: Int) {
   claim actual[upper] - actual[lower] >= upper - lower
 
   if lower < upper { floors_rise(actual, lower, upper - 1) }
+}
+
+proof fn all_floors_rise(actual: [Int]) {
+  require every at in 1..actual.size { actual[at - 1] < actual[at] }
+  claim every upper in 0..actual.size {
+    every lower in 0..=upper { actual[upper] - actual[lower] >= upper - lower }
+  }
+
+  prove every upper in 0..actual.size {
+    every lower in 0..=upper { actual[upper] - actual[lower] >= upper - lower }
+  } by {
+    floors_rise(actual, lower, upper)
+  }
 }
 
 // However many landings are bypassed or out of reach, if the boards that remember a floor are on
@@ -216,4 +241,86 @@ pub proof fn a_long_count_skips_no_floor(roll: Roll, lower: Size, upper: Size) {
   claim if roll.decide(lower) is :serves(low) and roll.decide(upper) is :serves(high) {
     high - low <= upper - lower
   }
+}
+
+// Whether the boards that have a memory remember higher and higher floors.
+spec fn memories_rise(memories: [Size?]) -> Bool {
+  every upper in 0..memories.size {
+    every lower in 0..upper {
+      if memories[lower] is some(low) and memories[upper] is some(high) { low < high }
+    }
+  }
+}
+
+proof fn rising_memories_are_in_order(memories: [Size?], at: Int, floor: Int) {
+  require 0 <= at < memories.size,
+    memories[at] is some(own) and own == floor,
+    memories_rise(memories)
+  claim sorts_to(memories, at, floor)
+  claim memories.count(memory => memory is some(other) and other == floor) == 1
+
+  prove memories == memories[..at] + [memories[at]] + memories[at + 1..]
+  prove remembering_below(memories[..at], floor) == remembering(memories[..at])
+  prove remembering_below(memories[..at], floor + 1) == remembering(memories[..at])
+  prove remembering_below(memories[at + 1..], floor) == 0
+  prove memories[..at].count(memory => memory is some(other) and other == floor) == 0
+  prove memories[at + 1..].count(memory => memory is some(other) and other == floor) == 0
+}
+
+// If the boards that remember a floor are on it, each is a known neighbor and stays in service,
+// however many landings are missing. The one exception is a board beside an opening, with a bypass
+// behind it.
+pub proof fn a_board_at_home_is_trusted(roll: Roll, actual: [Int], at: Size, floor: Size) {
+  require at < roll.memories.size, roll.memories[at] == floor, is_layout(roll, actual)
+  require every other, memory in roll.memories {
+    if memory is some(home) { home == actual[other] }
+  }
+
+  claim is_suspect(roll, at, floor)
+    or (is_known(roll, at, floor) and roll.decide(at) == :serves(floor))
+
+  floors_rise(actual, 0, at)
+  floors_rise(actual, at, actual.size - 1)
+  all_floors_rise(actual)
+  rising_memories_are_in_order(roll.memories, at, floor)
+  if roll.memories.size == roll.floor_count { prove floor == at }
+}
+
+// Unlisted landings with new boards stop no other board. `places` has each floor's position in the
+// roll.
+pub proof fn an_unlisted_landing_stops_no_other(roll: Roll, places: [Int], at: Size, floor: Size) {
+  require at < roll.memories.size, roll.memories[at] == floor
+  require places.size == roll.floor_count, roll.floor_count < roll.memories.size
+  require every place in places { 0 <= place < roll.memories.size }
+  require every home in 1..places.size { places[home - 1] < places[home] }
+  require every other, memory in roll.memories {
+    if memory is some(home) { home < places.size and places[home] == other }
+  }
+
+  claim roll.decide(at) == :serves(floor)
+
+  all_floors_rise(places)
+  rising_memories_are_in_order(roll.memories, at, floor)
+}
+
+// When every landing answers, swapped boards and second-hand copies of boards that are at home
+// don't keep a new board from its floor.
+pub proof fn swaps_and_copies_stop_no_new_board(roll: Roll, at: Size) {
+  require at < roll.memories.size, roll.memories[at] is none, roll.memories.size == roll.floor_count
+  require every other, memory in roll.memories {
+    if memory is some(floor) {
+      floor < roll.floor_count
+        and roll.memories[floor] is some(there)
+        and (there == other or there == floor)
+    }
+  }
+
+  claim roll.decide(at) == :serves(at)
+
+  spec known = roll.known_floors()
+  prove every other, memory in known {
+    if memory is some(floor) { floor == other }
+  }
+
+  prove is_possible(roll, known, at, at)
 }
