@@ -164,6 +164,15 @@ pub fn Roll.decide(self, at: Size) -> Verdict {
       == (@known_floors()[at] == floor and @fits_long_count(@known_floors(), at, floor))
   }
 
+  // One that isn't a known neighbor is placed by the counts and by those that are.
+  claim if @memories[at] is some(floor) and not is_known(self, at, floor) {
+    every other: Int {
+      if is_possible(self, @known_floors(), at, other) {
+        if result is :disputed(span) { span.has(other) } else { other == floor }
+      }
+    }
+  }
+
   // A known neighbor serves its floor whenever the counts allow it.
   claim if @memories[at] is some(floor) and is_known(self, at, floor) {
     if @counted_span(at).has(floor) {
@@ -181,7 +190,7 @@ pub fn Roll.decide(self, at: Size) -> Verdict {
 }
 
 // Whether the roll's boards could really be on these floors.
-spec fn is_layout(roll: Roll, actual: [Int]) -> Bool {
+pub spec fn is_layout(roll: Roll, actual: [Int]) -> Bool {
   actual.size == roll.memories.size
     and every at in 0..actual.size { 0 <= actual[at] < roll.floor_count }
     and every at in 1..actual.size { actual[at - 1] < actual[at] }
@@ -323,4 +332,70 @@ pub proof fn swaps_and_copies_stop_no_new_board(roll: Roll, at: Size) {
   }
 
   prove is_possible(roll, known, at, at)
+}
+
+// Whether every known neighbor is on the floor that it remembers. Other boards may remember
+// anything.
+pub spec fn known_are_at_home(roll: Roll, actual: [Int]) -> Bool {
+  actual.size == roll.memories.size and every at, memory in roll.memories {
+    if memory is some(floor) and is_known(roll, at, floor) { floor == actual[at] }
+  }
+}
+
+// No verdict rules out the floor that a board is really on, unless a known neighbor is in the wrong
+// place while a landing is missing.
+pub proof fn the_true_floor_is_never_ruled_out(roll: Roll, actual: [Int], at: Size) {
+  require at < roll.memories.size, is_layout(roll, actual)
+  require known_are_at_home(roll, actual) or roll.memories.size == roll.floor_count
+
+  claim roll.counted_span(at).has(actual[at])
+  claim if roll.decide(at) is :serves(floor) { floor == actual[at] }
+  claim if roll.decide(at) is :ambiguous(span) | :disputed(span) { span.has(actual[at]) }
+
+  all_floors_rise(actual)
+  floors_rise(actual, 0, at)
+  floors_rise(actual, at, actual.size - 1)
+  if roll.memories.size != roll.floor_count {
+    spec known = roll.known_floors()
+    prove every other, memory in known {
+      if memory is some(floor) { floor == actual[other] }
+    }
+
+    prove is_possible(roll, known, at, actual[at])
+  }
+}
+
+// Whether `memories` is `homes` with the boards that have a memory moved among themselves.
+spec fn is_shuffle(memories: [Size?], homes: [Size?]) -> Bool {
+  memories.size == homes.size
+    and is_permutation(memories, homes)
+    and every at, home in homes { (home is none) == (memories[at] is none) }
+}
+
+proof fn same_blanks(memories: [Size?], homes: [Size?], end: Int) {
+  require memories.size == homes.size, 0 <= end <= homes.size
+  require every at, home in homes { (home is none) == (memories[at] is none) }
+  claim remembering(memories[..end]) == remembering(homes[..end])
+
+  if end > 0 { same_blanks(memories, homes, end - 1) }
+}
+
+// However the remembering boards in a count have been swapped about, one that's moved is never a
+// known neighbor. So the lemma above applies to a short count, and with too many boards it doesn't
+// serve.
+pub proof fn a_shuffle_misleads_no_board(roll: Roll, homes: [Size?], at: Size, floor: Size) {
+  require at < roll.memories.size, roll.memories[at] == floor
+  require memories_rise(homes), is_shuffle(roll.memories, homes)
+
+  claim if is_known(roll, at, floor) { homes[at] == floor }
+  claim if roll.memories.size > roll.floor_count and roll.decide(at) is :serves(_) {
+    homes[at] == floor
+  }
+
+  if homes[at] is some(home) {
+    rising_memories_are_in_order(homes, at, home)
+    same_blanks(roll.memories, homes, at)
+    prove sorts_to(roll.memories, at, home)
+    sorts_to_one_floor(roll.memories, at, floor, home)
+  }
 }
