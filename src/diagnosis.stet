@@ -18,16 +18,84 @@ pub fn whereabouts(census: Census, at: Size) -> Span? {
   if span.is_empty() { none } else { span }
 }
 
+// Whether the count allows the board at `at` to be below this floor.
+spec fn may_be_below(census: Census, at: Size, floor: Int) -> Bool {
+  if whereabouts(census, at) is some(span) { span.low < floor }
+}
+
+spec fn may_be_above(census: Census, at: Size, floor: Int) -> Bool {
+  if whereabouts(census, at) is some(span) { span.high > floor }
+}
+
+// Whether the count allows this floor to be between the two sides of the opening.
+spec fn may_be_in_gap(census: Census, gap: Size, floor: Int) -> Bool {
+  0 <= floor < census.floor_count and every at in 0..census.boards.size {
+    if at < gap { may_be_below(census, at, floor) } else { may_be_above(census, at, floor) }
+  }
+}
+
 pub fn opening(census: Census) -> Opening? {
+  claim (result is none) == (census.gap is none)
+
+  // The stretch to inspect runs from the last node that's heard from below to the last from above.
+  claim if result is some(open) and census.gap is some(gap) {
+    (if gap == 0 { open.below is none } else { open.below is some(at) and at == gap - 1 })
+      and if gap < census.boards.size { open.above == gap } else { open.above is none }
+  }
+
+  // Every floor that may be in it is called unreachable.
+  claim if result is some(open) and census.gap is some(gap) {
+    every floor: Int {
+      if may_be_in_gap(census, gap, floor) { open.unreachable.has(floor) }
+    }
+  }
+
+  // No floor is, unless it may be past the node on each side.
+  claim if result is some(open) and open.below is some(at) {
+    may_be_below(census, at, open.unreachable.low)
+  }
+
+  claim if result is some(open) and open.above is some(at) {
+    may_be_above(census, at, open.unreachable.high)
+  }
+
+  claim if result is some(open) and open.below is none { open.unreachable.low == 0 }
+  claim if result is some(open) and open.above is none {
+    open.unreachable.high == census.floor_count - 1
+  }
+
   gap = try census.gap
 
   // Where the nearest boards are in doubt, this keeps every floor that may be beyond them.
   var unreachable = Span { low: 0, high: census.floor_count - 1 }
   for at in 0..gap {
+    invariant unreachable.high == census.floor_count - 1 and at <= census.boards.size
+    invariant if at == 0 {
+      unreachable.low == 0
+    } else {
+      may_be_below(census, at - 1, unreachable.low)
+    }
+
+    invariant every floor: Int {
+      if may_be_in_gap(census, gap, floor) { unreachable.low <= floor }
+    }
+
     if whereabouts(census, at) is some(span) { unreachable.low = span.low + 1 }
   }
 
+  spec low = unreachable.low
   for at in reverse gap..census.boards.size {
+    invariant unreachable.low == low
+    invariant if at >= census.boards.size {
+      unreachable.high == census.floor_count - 1
+    } else {
+      may_be_above(census, at, unreachable.high)
+    }
+
+    invariant every floor: Int {
+      if may_be_in_gap(census, gap, floor) { floor <= unreachable.high }
+    }
+
     if whereabouts(census, at) is some(span) { unreachable.high = span.high - 1 }
   }
 
@@ -37,11 +105,82 @@ pub fn opening(census: Census) -> Opening? {
 
 // Returns the floors that no board in the count can be on, apart from those that are out of reach.
 pub fn bypassed_floors(census: Census) -> List<Int> {
+  claim every floor in result {
+    (if opening(census) is some(open) { not open.unreachable.has(floor) })
+      and every at in 0..census.boards.size {
+        whereabouts(census, at) is some(span) and not span.has(floor)
+      }
+  }
+
   var spans = List.filled_by(census.boards.size, at => whereabouts(census, at))
   if opening(census) is some(open) { spans.push(open.unreachable) }
   List
     .filled_by(census.floor_count, floor => floor)
     .filter(floor => spans.all(span => span is some(floors) and not floors.has(floor)))
+}
+
+// `actual` has the floors that the boards in reach are really on. A single floor that's given for a
+// board, as at either end of the stretch to inspect, is the right one.
+pub proof fn whereabouts_are_true(census: Census, actual: [Int], at: Size) {
+  require at < census.boards.size, placement.is_layout(census.roll(), actual)
+  require placement.known_are_at_home(census.roll(), actual)
+    or census.boards.size == census.floor_count
+  require if census.boards[at].landing.status is :decided(verdict) {
+    verdict == census.roll().decide(at)
+  }
+
+  claim whereabouts(census, at) is some(span) and span.has(actual[at])
+
+  placement.the_true_floor_is_never_ruled_out(census.roll(), actual, at)
+}
+
+// A floor that's really between the two sides of the opening
+// is called unreachable. It isn't called bypassed, and no board is placed on it.
+pub proof fn a_hidden_floor_is_only_called_unreachable(
+  census: Census,
+  actual: [Int],
+  gap: Size,
+  floor: Size,
+) {
+  require census.gap == gap, gap <= census.boards.size, floor < census.floor_count
+  require placement.is_layout(census.roll(), actual)
+  require placement.known_are_at_home(census.roll(), actual)
+  require every at in 0..census.boards.size {
+    census.roll().decide(at) returns _
+      and if census.boards[at].landing.status is :decided(verdict) {
+        verdict == census.roll().decide(at)
+      }
+  }
+
+  require every at, home in actual {
+    if at < gap { home < floor } else { home > floor }
+  }
+
+  claim if opening(census) returns found { found is some(open) and open.unreachable.has(floor) }
+  claim not bypassed_floors(census).has(floor)
+  claim every board in census.boards { board.landing.status != :decided(:serves(floor)) }
+  claim not is_sound(census)
+
+  prove every at in 0..census.boards.size {
+    whereabouts(census, at) is some(span) and span.has(actual[at])
+  } by {
+    whereabouts_are_true(census, actual, at)
+  }
+
+  prove may_be_in_gap(census, gap, floor)
+}
+
+// The unreachable floors stop short of a board that's in service beside the opening.
+pub proof fn a_working_end_is_not_unreachable(
+  census: Census,
+  open: Opening,
+  at: Size,
+  floor: Size,
+) {
+  require at < census.boards.size, opening(census) == open
+  require census.boards[at].landing.status == :decided(:serves(floor))
+  claim if open.below == at { open.unreachable.low > floor }
+  claim if open.above == at { open.unreachable.high < floor }
 }
 
 // Whether the board at `at` remembers a floor, and the one at `other` may be on it.
