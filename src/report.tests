@@ -176,3 +176,198 @@ test "with every landing in reach, just the boards in each other's places are ca
   lines = page.lines().filter(line => line.starts_with("Swapped") or line.starts_with("Misplaced"))
   expect lines.join("\n") == (swapped + misplaced).join("\n")
 }
+
+// The tests below read a report as a mechanic would, and compare it with the real shaft.
+type Socket = live(serial: Int) | bypassed | dead
+
+// `landings` has the unlisted ones too. A dead board is a break in each of its cables.
+data Site { landings: List<Text>, sockets: List<Socket>, breaks: List<Int> }
+
+fn Site.is_hidden(self, place: Int) -> Bool {
+  @breaks.any(cable => cable <= place) and @breaks.any(cable => cable > place)
+}
+
+fn Site.reached(self) -> List<Int> {
+  List
+    .filled_by(@sockets.size, place => place)
+    .filter(place => @sockets[place] is :live(_) and not @is_hidden(place))
+}
+
+// Returns the place that a report means, where the controller is just below the first.
+fn Site.find(self, landmark: Str) -> Int {
+  if landmark == "the controller" { return -1 }
+  place = if landmark.strip_prefix("floor ") is some(name) {
+    @landings.find(name)
+  } else {
+    @sockets.find_where(socket => socket is :live(serial) and landmark == "board #{serial}")
+  }
+
+  place else panic("the report names something that isn't in the shaft")
+}
+
+// Returns the first and last cable that a line sends the mechanic to.
+fn Site.stretch(self, line: Str) -> (Int, Int) {
+  return_cable = @sockets.size
+  sentence = line.cut('.').0
+  if sentence.strip_prefix("Inspect the cable between ") is some(ends) {
+    (lower, some(upper)) = ends.cut_text(" and ") else panic("a stretch has two ends")
+    (@find(lower) + 1, @find(upper))
+  } else if sentence.strip_prefix("Inspect the cable above ") is some(rest) {
+    (@find(rest.trim_suffix(", and the return cable")) + 1, return_cable)
+  } else if sentence.strip_prefix("Inspect the return cable, from ") is some(rest) {
+    expect @find(rest.trim_suffix(" down")) + 1 == return_cable
+    (return_cable, return_cable)
+  } else {
+    expect sentence == "Inspect the whole loop, starting with both cables at the controller"
+    (0, return_cable)
+  }
+}
+
+// The stretch holds every break, and ends at the nearest boards that answered.
+fn Site.expect_stretch(self, page: Str) {
+  lines = page.lines().filter(line => line.starts_with("Inspect"))
+  expect lines.size == min(@breaks.size, 1)
+  line = lines.first() else return
+  (first, last) = @stretch(line)
+  for cable in @breaks { expect first <= cable <= last }
+  reached = @reached()
+  expect first == 0 or reached.has(first - 1)
+  expect last == @sockets.size or reached.has(last)
+  expect reached.all(place => place < first or place >= last)
+}
+
+// Returns the floors in a row of the table that begins as "G" or "G to 2" do.
+fn floors_in(row: Str) -> List<Text> {
+  (low, high) = row.cut_text("  ").0.cut_text(" to ")
+  first = names.find(low) else panic("a row begins with a floor")
+  last = names.find(high else low) else panic("a range ends with a floor")
+  copy names[first..last + 1]
+}
+
+// A hidden landing is in the unreachable row, and nothing else is said of it or its board.
+fn Site.expect_unreachable(self, page: Str) {
+  rows = page.lines().filter(line => line.ends_with("?      unreachable, condition unknown"))
+  expect rows.size <= min(@breaks.size, 1)
+  unreachable = rows.flat_map(row => floors_in(row))
+  for place, name in @landings {
+    if not @is_hidden(place) { continue }
+    expect unreachable.has(name)
+    expect page.lines().all(line => not line.starts_with("{name}  ") or rows.has(line))
+  }
+
+  named =
+    page.words().filter_map(word => word.strip_prefix("#")?.trim_chars(ascii_set(",.")).to_int())
+  answered =
+    @reached().filter_map(place => if @sockets[place] is :live(serial) { serial } else { none })
+  expect Set.of(named) == Set.of(answered)
+
+  // With nothing else amiss, no other floor is called unreachable.
+  in_service = page.lines().count(line => line.ends_with("in service"))
+  if in_service == answered.size and not @sockets.has(:bypassed) {
+    expect unreachable.all(name => @is_hidden(@find("floor {name}")))
+  }
+}
+
+fn sound_site() -> Site {
+  Site {
+    landings: names,
+    sockets: List.filled_by(names.size, place => Socket.live(place + 1)),
+    breaks: [],
+  }
+}
+
+type Fault = cut(Cable) | kill(Place) | bypass(Place) | replace(Place)
+type Faults = List<Fault> where it.size <= 6
+type Noise = Int where 0 <= it <= 40
+
+test "the report sends the mechanic to every break, and calls the landings between unreachable" (
+  first: Place,
+  second: Place,
+  faults: Faults,
+  is_running: Bool,
+  noise: Noise,
+) {
+  var site = sound_site(), last_serial = names.size
+  page = report_after((edit shaft) => {
+    shaft.noise = noise
+    if is_running { _ = shaft.settle() }
+    shaft.swap(first, second)
+    site.sockets.swap(first, second)
+    for fault in faults {
+      // Taking out one of the swapped boards would leave the other as a combined fault.
+      if fault is :bypass(place) | :replace(place)
+          and first != second
+          and [first, second].has(place) {
+        continue
+      }
+
+      match fault {
+        :cut(cable) => {
+          shaft.set_cut(cable, true)
+          site.breaks.push(cable)
+        }
+        :kill(place) => if site.sockets[place] is :live(_) {
+          shaft.kill(place)
+          site.sockets[place] = :dead
+        }
+        :bypass(place) => {
+          shaft.bypass(place)
+          site.sockets[place] = :bypassed
+        }
+        :replace(place) => {
+          shaft.fit(place, none)
+          last_serial += 1
+          site.sockets[place] = :live(last_serial)
+        }
+      }
+    }
+  })
+
+  for place, socket in site.sockets {
+    if socket is :dead { site.breaks.extend([place, place + 1]) }
+  }
+
+  site.expect_stretch(page)
+  site.expect_unreachable(page)
+}
+
+test "the report finds a lone break however the boards are mixed up" (mix_ups: MixUps, cut: Cable) {
+  var site = Site { ..sound_site(), breaks: [cut] }, last_serial = names.size
+  page = report_after((edit shaft) => {
+    shaft.set_cut(cut, true)
+    for mix_up in mix_ups {
+      match mix_up {
+        :swap(first, second) => {
+          shaft.swap(first, second)
+          site.sockets.swap(first, second)
+        }
+        :spare(place, _) | :replace(place) => {
+          shaft.fit(place, if mix_up is :spare(_, memory) { memory } else { none })
+          last_serial += 1
+          site.sockets[place] = :live(last_serial)
+        }
+      }
+    }
+  })
+
+  site.expect_stretch(page)
+  site.expect_unreachable(page)
+  expect not page.contains("unreachable")
+}
+
+test "the report finds a lone break beside an unlisted landing" {
+  unlisted = each(0..=5)
+  replaced = each(0..5)
+  cut = each(0..=6)
+  var site = Site { ..sound_site(), breaks: [cut] }
+  site.sockets[replaced] = :live(6)
+  site.sockets.insert(unlisted, :live(7))
+  site.landings.insert(unlisted, "M")
+  page = report_after((edit shaft) => {
+    shaft.fit(replaced, none)
+    shaft.splice(Size(unlisted))
+    shaft.set_cut(Size(cut), true)
+  })
+
+  site.expect_stretch(page)
+}
