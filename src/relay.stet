@@ -26,6 +26,10 @@ pub data Member { identity: Identity, landing: Landing }
 pub data Census { floor_count: Size, boards: List<Member>, gap: Size? }
 
 pub fn Census.roll(self) -> Roll {
+  claim result.floor_count == @floor_count and result.gap == @gap
+  claim result.memories.size == @boards.size
+  claim every at, board in @boards { result.memories[at] == board.landing.memory }
+
   Roll {
     floor_count: @floor_count,
     memories: @boards.map(board => board.landing.memory),
@@ -45,8 +49,14 @@ type Link {
   silent_ticks: Size = 0,
 }
 
+spec fn leaves_out(trail: [Entry], serial: Size) -> Bool {
+  every entry in trail { entry.identity.serial != serial }
+}
+
 // Returns whether there's news.
 fn Link.receive(edit self, heard: [u8], own_serial: Size) -> Bool {
+  claim if leaves_out(old @trail, own_serial) { leaves_out(@trail, own_serial) }
+
   if @state is :connected and heard == @frame {
     @silent_ticks = 0
     return false
@@ -55,7 +65,7 @@ fn Link.receive(edit self, heard: [u8], own_serial: Size) -> Bool {
   var trail = frame.decode(heard) else return @wait()
 
   // On a closed loop the trail has been here before, and only its latest lap is kept.
-  if trail.find_where(entry => entry.identity.serial == own_serial) is some(at) {
+  if trail.find_last_where(entry => entry.identity.serial == own_serial) is some(at) {
     trail.remove_range(0, at + 1)
   }
 
@@ -74,15 +84,29 @@ fn Link.wait(edit self) -> Bool {
 }
 
 pub type Relay {
-  own: Entry,
+  pub readonly own: Entry,
   below: Link = Link {},
   above: Link = Link {},
   pub readonly outlook: Outlook = :unsure,
   pub readonly sending: Frames = Frames {},
 }
+  // Nothing that it hears passes for its own entry.
+  claim leaves_out(@below.trail, @own.identity.serial)
+    and leaves_out(@above.trail, @own.identity.serial)
+
+// Whether any agreed count has this node only as it describes itself.
+pub spec fn is_true_to(outlook: Outlook, identity: Identity, role: Role) -> Bool {
+  if outlook is :agreed(census) {
+    every board in census.boards {
+      if board.identity == identity { role == :board(board.landing) }
+    }
+  }
+}
 
 // Starts with nothing heard, as after a reboot.
 pub fn Relay.new(identity: Identity, role: Role) -> Relay {
+  claim result.own.identity == identity and result.own.role == role
+
   var relay = Relay { own: Entry { identity, role, signature: none } }
   relay.refresh()
   relay
@@ -90,6 +114,9 @@ pub fn Relay.new(identity: Identity, role: Role) -> Relay {
 
 // Takes one tick's frames, and returns whether there's news.
 pub fn Relay.receive(edit self, heard: Frames) -> Bool {
+  claim @own.identity == old @own.identity and @own.role == old @own.role
+  claim if result { is_true_to(@outlook, @own.identity, @own.role) }
+
   is_news_below = @below.receive(heard.below, @own.identity.serial)
   is_news_above = @above.receive(heard.above, @own.identity.serial)
   if is_news_below or is_news_above { @refresh() }
@@ -98,12 +125,17 @@ pub fn Relay.receive(edit self, heard: Frames) -> Bool {
 
 // Changes what this node says of itself.
 pub fn Relay.announce(edit self, role: Role) {
+  claim @own.identity == old @own.identity and @own.role == role
+
   if role == @own.role { return }
   @own.role = role
   @refresh()
 }
 
 fn Relay.refresh(edit self) {
+  claim @own.identity == old @own.identity and @own.role == old @own.role
+  claim is_true_to(@outlook, @own.identity, @own.role)
+
   chain = @chain()
   signature = chain.map(seen => digest(seen.nodes))
   @own.signature = signature
@@ -122,6 +154,12 @@ type Chain { nodes: List<Entry>, gap: Size? }
 
 // Joins the two trails, unless a cable is still in doubt or they tell different stories.
 fn Relay.chain(self) -> Chain? {
+  claim if result is some(chain) {
+    every entry in chain.nodes {
+      if entry.identity == @own.identity { entry.role == @own.role }
+    }
+  }
+
   if @below.state is :listening or @above.state is :listening { return none }
   lower = @below.trail
   upper = @above.trail.reversed()
@@ -151,6 +189,12 @@ fn digest(nodes: [Entry]) -> u64 {
 }
 
 fn Chain.outlook(self) -> Outlook {
+  claim if result is :agreed(census) {
+    census.boards.size == @nodes.size - 1 and every at, board in census.boards {
+      @nodes[at + 1].identity == board.identity and @nodes[at + 1].role == :board(board.landing)
+    }
+  }
+
   :controller(floor_count) = @nodes[0].role else return :cut_off
   boards = @nodes[1..].map(entry => {
     :board(landing) = entry.role else panic("a loop has only one controller")
