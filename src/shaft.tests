@@ -8,8 +8,38 @@ fn Shaft.served(self) -> Text {
 }
 
 fn Shaft.served_once_settled(edit self) -> Text {
-  expect @settle() is not none
+  census = @settle()
+  expect census is not none
+  if census is some(count) { @expect_true_count(count) }
   @served()
+}
+
+// The proofs about a report suppose that its count is true, and that each verdict was made from it.
+fn Shaft.expect_true_count(self, census: Census) {
+  breaks = List
+    .filled_by(@is_cut.size, cable => cable)
+    .filter(
+      cable => @is_cut[cable]
+        or @sockets.get(cable) is some(:dead)
+        or @sockets.get(cable - 1) is some(:dead)
+    )
+  var reached = List<relay.Member>(), below = 0
+  for place, socket in @sockets {
+    :live(board) = socket else continue
+    is_below = breaks.all(cable => cable > place)
+    if is_below or breaks.all(cable => cable <= place) {
+      reached.push(relay.Member { identity: board.identity, landing: board.landing })
+      below += Int(is_below)
+    } else {
+      expect board.landing.status is :cut_off
+    }
+  }
+
+  gap: Size? = if breaks.is_empty() { none } else { Size(below) }
+  expect census == Census { floor_count: @floor_count, boards: reached, gap }
+  for at, board in reached {
+    expect board.landing.status == :decided(census.roll().decide(at))
+  }
 }
 
 test "a shaft of new boards counts itself through noise, with or without a break" {
@@ -312,4 +342,29 @@ test "among moved and second-hand boards, a new one takes its floor unless anoth
       expect after[place] == place and served[place] != '-' and not before.has(place)
     }
   }
+}
+
+type Trouble = act(Action) | mix_up(MixUp) | unlisted(Cable)
+type Troubles = List<(Trouble, Pause)> where it.size <= 12
+
+test "after any trouble, even combined faults, the controller has the true count and verdicts" (
+  troubles: Troubles,
+  noise: Noise,
+  seed: Int,
+) {
+  var shaft = Shaft.new(floors, seed)
+  shaft.noise = noise
+  for (trouble, pause) in troubles {
+    match trouble {
+      :act(:flicker) | :mix_up(:flicker) => for _ in 0..20 { shaft.flicker() }
+      :mix_up(:wipe(place)) => if shaft.sockets[place] is :live(_) { shaft.wipe(place) }
+      :act(action) => shaft.act(action)
+      :mix_up(mix_up) => shaft.mix_up(mix_up)
+      :unlisted(place) => shaft.splice(place)
+    }
+
+    for _ in 0..pause { _ = shaft.tick() }
+  }
+
+  _ = shaft.served_once_settled()
 }
