@@ -69,33 +69,10 @@ pub fn opening(census: Census) -> Opening? {
   // Where the nearest boards are in doubt, this keeps every floor that may be beyond them.
   var unreachable = Span { low: 0, high: census.floor_count - 1 }
   for at in 0..gap {
-    invariant unreachable.high == census.floor_count - 1 and at <= census.boards.size
-    invariant if at == 0 {
-      unreachable.low == 0
-    } else {
-      may_be_below(census, at - 1, unreachable.low)
-    }
-
-    invariant every floor: Int {
-      if may_be_in_gap(census, gap, floor) { unreachable.low <= floor }
-    }
-
     if whereabouts(census, at) is some(span) { unreachable.low = span.low + 1 }
   }
 
-  spec low = unreachable.low
   for at in reverse gap..census.boards.size {
-    invariant unreachable.low == low
-    invariant if at >= census.boards.size {
-      unreachable.high == census.floor_count - 1
-    } else {
-      may_be_above(census, at, unreachable.high)
-    }
-
-    invariant every floor: Int {
-      if may_be_in_gap(census, gap, floor) { floor <= unreachable.high }
-    }
-
     if whereabouts(census, at) is some(span) { unreachable.high = span.high - 1 }
   }
 
@@ -238,13 +215,6 @@ pub fn swapped_pairs(census: Census) -> List<(Size, Size)> {
   spans = List.filled_by(census.boards.size, at => whereabouts(census, at))
   var pairs = List<(Size, Size)>()
   for lower in 0..census.boards.size {
-    invariant every done in 0..lower { has_sure_swaps(pairs, census, done) }
-    invariant every (a, b) in pairs {
-      a < b < census.boards.size and may_belong_at(census, a, b) and may_belong_at(census, b, a)
-    }
-
-    invariant every (a, b) in pairs { has_grounds(census, in_order, a, b) }
-
     for upper in lower + 1..census.boards.size {
       invariant every done in 0..lower { has_sure_swaps(pairs, census, done) }
       invariant every done in lower + 1..upper {
@@ -307,6 +277,8 @@ pub proof fn a_swapped_board_is_not_trusted(census: Census, lower: Size, upper: 
     and not placement.is_known(census.roll(), upper, floor)
 
   spec roll = census.roll()
+
+  // A known board is in order and alone with its floor, so only a full count could pair it.
   if roll.memories[lower] is some(floor) {
     placement.a_known_board_is_alone_and_in_order(roll, lower, floor)
   }

@@ -28,10 +28,7 @@ proof fn sorted_position(floors: [Size], at: Int) {
     <= at
     < floors.count(other => other < floors[at] + 1)
 
-  prove floors == floors[..at] + floors[at..]
-  prove floors[at..].count(other => other < floors[at]) == 0
   prove floors == floors[..at + 1] + floors[at + 1..]
-  prove floors[..at + 1].count(other => other < floors[at] + 1) == at + 1
 }
 
 // Returns the memories as they'd be if the boards that have one were put back in order.
@@ -161,8 +158,6 @@ fn Roll.is_suspect_at_gap(self, at: Size, floor: Size) -> Bool {
     }
 
     for other in reverse 0..at {
-      invariant are_new(@memories, other, at)
-
       if @memories[other] is some(behind) { return floor - behind > at - other }
     }
 
@@ -170,8 +165,6 @@ fn Roll.is_suspect_at_gap(self, at: Size, floor: Size) -> Bool {
   } else {
     if @memories[gap..at].any(memory => memory is not none) { return false }
     for other in at + 1..@memories.size {
-      invariant are_new(@memories, at + 1, other)
-
       if @memories[other] is some(behind) { return behind - floor > other - at }
     }
 
@@ -210,14 +203,6 @@ spec fn is_exchanged(roll: Roll, at: Int, floor: Int) -> Bool {
 
 proof fn sorts_to_one_floor(memories: [Size?], at: Int, first: Int, second: Int) {
   claim if sorts_to(memories, at, first) and sorts_to(memories, at, second) { first == second }
-
-  prove if first < second {
-    remembering_below(memories, first + 1) <= remembering_below(memories, second)
-  }
-
-  prove if second < first {
-    remembering_below(memories, second + 1) <= remembering_below(memories, first)
-  }
 }
 
 // Returns the memories that others may rely on.
@@ -270,7 +255,4 @@ pub proof fn a_known_board_is_alone_and_in_order(roll: Roll, at: Size, floor: Si
     roll.in_order()[at] == floor
       and every other, memory in roll.memories { other == at or memory != floor }
   }
-
-  sorts_to_one_floor(roll.memories, at, floor, roll.in_order()[at] else 0)
-  prove if is_known(roll, at, floor) { roll.known_floors()[at] == floor }
 }

@@ -52,6 +52,7 @@ fn Roll.possible_span(self, known: [Size?], at: Size) -> Span {
 
   var span = @counted_span(at)
   for other, memory in known {
+    // The span has just the floors that the neighbors so far leave possible.
     invariant every floor: Int {
       (span.low <= floor <= span.high) == is_possible(self, known[..other], at, floor)
     }
@@ -209,12 +210,6 @@ proof fn all_floors_rise(actual: [Int]) {
   claim every upper in 0..actual.size {
     every lower in 0..=upper { actual[upper] - actual[lower] >= upper - lower }
   }
-
-  prove every upper in 0..actual.size {
-    every lower in 0..=upper { actual[upper] - actual[lower] >= upper - lower }
-  } by {
-    floors_rise(actual, lower, upper)
-  }
 }
 
 // However many landings are bypassed or out of reach, if the boards that remember a floor are on
@@ -267,13 +262,6 @@ proof fn rising_memories_are_in_order(memories: [Size?], at: Int, floor: Int) {
     memories_rise(memories)
   claim sorts_to(memories, at, floor)
   claim memories.count(memory => memory is some(other) and other == floor) == 1
-
-  prove memories == memories[..at] + [memories[at]] + memories[at + 1..]
-  prove remembering_below(memories[..at], floor) == remembering(memories[..at])
-  prove remembering_below(memories[..at], floor + 1) == remembering(memories[..at])
-  prove remembering_below(memories[at + 1..], floor) == 0
-  prove memories[..at].count(memory => memory is some(other) and other == floor) == 0
-  prove memories[at + 1..].count(memory => memory is some(other) and other == floor) == 0
 }
 
 // If the boards that remember a floor are on it, each is a known neighbor and stays in service,
@@ -290,9 +278,7 @@ pub proof fn a_board_at_home_is_trusted(roll: Roll, actual: [Int], at: Size, flo
 
   floors_rise(actual, 0, at)
   floors_rise(actual, at, actual.size - 1)
-  all_floors_rise(actual)
   rising_memories_are_in_order(roll.memories, at, floor)
-  if roll.memories.size == roll.floor_count { prove floor == at }
 }
 
 // Unlisted landings with new boards stop no other board. `places` has each floor's position in the
@@ -325,13 +311,6 @@ pub proof fn swaps_and_copies_stop_no_new_board(roll: Roll, at: Size) {
   }
 
   claim roll.decide(at) == :serves(at)
-
-  spec known = roll.known_floors()
-  prove every other, memory in known {
-    if memory is some(floor) { floor == other }
-  }
-
-  prove is_possible(roll, known, at, at)
 }
 
 // Whether every known neighbor is on the floor that it remembers. Other boards may remember
@@ -353,13 +332,8 @@ pub proof fn the_true_floor_is_never_ruled_out(roll: Roll, actual: [Int], at: Si
   claim if roll.decide(at) is :ambiguous(span) | :disputed(span) { span.has(actual[at]) }
 
   all_floors_rise(actual)
-  floors_rise(actual, 0, at)
-  floors_rise(actual, at, actual.size - 1)
   if roll.memories.size != roll.floor_count {
     spec known = roll.known_floors()
-    prove every other, memory in known {
-      if memory is some(floor) { floor == actual[other] }
-    }
 
     prove is_possible(roll, known, at, actual[at])
   }
@@ -396,6 +370,8 @@ pub proof fn a_shuffle_misleads_no_board(roll: Roll, homes: [Size?], at: Size, f
     rising_memories_are_in_order(homes, at, home)
     same_blanks(roll.memories, homes, at)
     prove sorts_to(roll.memories, at, home)
+
+    // Sorting gives each place its own floor back, so only a board that's at home is left alone.
     sorts_to_one_floor(roll.memories, at, floor, home)
   }
 }
