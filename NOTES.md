@@ -5,8 +5,9 @@
   `floors G 1 2`, `unlisted M below G` and `swap M G`, the board on M calls the car to G. Its count is
   exactly that of `unlisted M above G`, where the same board is on G, and the ticket on swapped boards
   has a case that keeps it in service there. A second-hand or moved board among new ones can look as
-  harmless. Today a board stops whenever the count shows that it may have been moved, and otherwise
-  serves. Stopping them all would close the gap, but one unlisted landing would then stop the shaft.
+  harmless, and the report then gives it that floor too, even as an end of the stretch to inspect.
+  Today a board stops if the count contradicts its floor, and otherwise serves. Stopping them all would
+  close the gap, but one unlisted landing would then stop the shaft.
 
 ## Rules that must always hold
 1. A new board never guesses. It takes a floor only when the counts and its known neighbors leave
@@ -56,6 +57,7 @@ board, and at the same time one of these:
 - A new board doesn't take a floor that another board in the count remembers.
 - With too many boards, a known neighbor stays in service if there's a board for every floor below it
   and above it. If two such boards have too few between them, both stop, as either may have been moved.
+  A missing landing together with two unlisted ones can look the same, and stop boards that are at home.
 - A dead board looks like a break on each side of it, so it's reported as unreachable.
 - Where the boards beside an opening are in doubt, the unreachable floors are all those that may be.
 - A cable that delivers no sound frame for 32 ticks counts as broken, even if noise is the cause.

@@ -55,35 +55,68 @@ only when every node in it has signed the same list, so stale news can't count a
 replacement together.
 
 Each board then decides for itself (src/board.stet, src/placement.stet). Its counts from the bottom and
-the top, and its distance from each board whose floor is known, all limit the floors that it can be on.
-The report is made from what the controller hears, and never from the simulator's knowledge. NOTES.md
-has the rules that the spec left open, and the combined faults that no board can see through.
+the top, and its distance from each board whose floor is known (src/neighbors.stet), all limit the floors
+that it can be on. The report is made from what the controller hears, and never from the simulator's
+knowledge. NOTES.md has the rules that the spec left open, and the combined faults that no board can see
+through.
 
 ## What's proved
-For any one count, of any size:
+These hold for any one count, of any size. Those about the report suppose that each board's verdict was
+made from that count.
+
+**Taking a floor**
 - A new board takes a floor just when the counts and the known neighbors leave exactly one, and no
-  other board remembers it. If they leave several, it's told exactly which. Choosing which neighbors
-  are known is only tested, apart from that each is taken at the floor that it alone remembers.
+  other board remembers it. If they leave several, it's told exactly which.
 - With more boards than floors, a new board is unassigned.
-- If the boards that remember a floor are on it, and every board is on a listed floor, no board is given
-  a wrong one, however many landings are missing.
 - With as many boards as floors, a board is given the floor at its count or none, whatever any of them
-  remembers.
+  remembers. If the only boards out of place are swapped pairs and second-hand copies of boards that are
+  at home, every new board takes its floor.
 - No two boards are given the same floor, and a board with a memory is given that floor or none.
+- If the known neighbors are on their floors, and every board is on a listed floor, no board is given a
+  wrong one or has its true one ruled out, however many landings are missing.
+
+**Known neighbors**
+- They are exactly the boards that NOTES.md describes. A board that's called swapped is never one, and
+  nor is any that was moved by swaps among the remembering boards in the count.
+- If the boards that remember a floor are on it, and none is unlisted, each is a known neighbor and stays
+  in service. The exception is one beside an opening, with a landing missing just behind it.
+
+**Too many boards**
+- A board in service has a board for every floor below it and above it, and any two have one for every
+  floor between them. One that was moved by swaps among the remembering boards never serves.
+- If every floor answers, unlisted landings with new boards stop none of the boards that are at home.
+- This stops short of "never the wrong floor". A board that's moved among new ones, or onto the unlisted
+  landing, can leave no trace in the count. That's the open question in NOTES.md.
+
+**What the controller concludes**
 - Two boards that the count puts on one floor each are paired as swapped just when each remembers the
   other's floor. No pair has a board that remembers a floor which the count rules out for the other.
-- With as many boards as floors, and each board's verdict made from that count, the pairs are just the
-  boards that remember each other's places in it. Printing the pairs and the table is only tested.
+- With as many boards as floors, the pairs are just the boards that remember each other's places.
+- There's a stretch to inspect just when the count has an opening, and it ends at the node on each side.
+  A board in service at either end isn't among the unreachable floors.
+- If the known neighbors are on their floors, and none is unlisted, each board's true floor is among those
+  given for it. Every floor inside the opening is then unreachable, and neither bypassed nor in service.
 
-Also, no frame or reboot changes a floor that a board has learned.
+**A running board,** whatever frames it hears
+- When news leaves it with an agreed count, it takes the verdict for its own place and memory in that
+  count. Its buttons ask for that floor or, with any other verdict, for none. It learns only that floor.
+- Otherwise it learns nothing, and doesn't start serving. It stops when it's cut off, rebooted or wiped.
+- It serves only the floor that it remembers, and only a wipe changes a floor that it has learned.
 
 ## What's only tested
-- That the counts which boards agree on are true. Generated runs of noise, reboots, breaks and repairs
-  compare each board with its real floor on every tick, and check that a repaired shaft recovers.
-- That boards which are where they belong stay in service, and that swapped ones are caught, and are
-  named even if their floors are in doubt.
-- That the report's lines name the right boards. Generated mix-ups of swapped, second-hand and new boards
-  compare them with where the boards really are.
-- That the stretch to inspect holds every break, and the boards between two breaks are called unreachable.
-- The scenario reader, the report's wording, and the refusal of damaged frames. Frames carry a 32-bit
-  checksum and signatures are 64-bit digests, so both guard against accidents and not against attackers.
+- That the counts which boards agree on are true, with every break inside the opening. Generated runs of
+  noise, reboots, breaks and repairs compare each board with its real floor on every tick, and check that a
+  repaired shaft recovers. Once any mix of faults has settled, the controller's count is compared with the
+  real shaft, and each board's verdict with the one that this count gives it.
+- That a swap is caught when one of the two boards is out of reach, and that swapped boards are named even
+  if their floors are in doubt.
+- That with too many boards, one wrong memory is served only if a shaft with none gives the same count.
+  Every case of four floors, with one or two unlisted landings, is tried.
+- That a new board in a running shaft does come to take its floor among moved and second-hand ones.
+- All that's printed. Generated shafts compare the swapped and misplaced boards, the stretch to inspect and
+  the unreachable row with where the boards and the breaks really are.
+- The scenario reader and the refusal of damaged frames. Frames carry a 32-bit checksum and signatures are
+  64-bit digests, so both guard against accidents and not against attackers.
+
+The proofs cover calls that return. Indexes and arithmetic that the compiler can't prove safe are checked
+at run time, and so are that a loop has one controller and that a board is in its own count.
