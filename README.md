@@ -76,14 +76,14 @@ made from that count.
   wrong one or has its true one ruled out, however many landings are missing.
 
 **Known neighbors**
-- They are exactly the boards that NOTES.md describes. A board that's called swapped is never one, and
-  nor is any that was moved by swaps among the remembering boards in the count.
+- They are exactly the boards that NOTES.md describes. A board that's called swapped is never one.
+- If the only mix-ups are swaps among the remembering boards in the count, no moved board is one.
 - If the boards that remember a floor are on it, and none is unlisted, each is a known neighbor and stays
   in service. The exception is one beside an opening, with a landing missing just behind it.
 
 **Too many boards**
 - A board in service has a board for every floor below it and above it, and any two have one for every
-  floor between them. One that was moved by swaps among the remembering boards never serves.
+  floor between them. If the only mix-ups are swaps among the remembering boards, no moved board serves.
 - If every floor answers, unlisted landings with new boards stop none of the boards that are at home.
 - This stops short of "never the wrong floor". A board that's moved among new ones, or onto the unlisted
   landing, can leave no trace in the count. That's the open question in NOTES.md.
@@ -104,10 +104,12 @@ made from that count.
 - It serves only the floor that it remembers, and only a wipe changes a floor that it has learned.
 
 ## What's only tested
-- That the counts which boards agree on are true, with every break inside the opening. Generated runs of
-  noise, reboots, breaks and repairs compare each board with its real floor on every tick, and check that a
-  repaired shaft recovers. Once any mix of faults has settled, the controller's count is compared with the
-  real shaft, and each board's verdict with the one that this count gives it.
+- That boards come to agree on a count or find that they're cut off, and that the count is true, with every
+  break inside the opening. Generated runs of noise, reboots, breaks and repairs compare each board with
+  its real floor on every tick, and check that a repaired shaft recovers. Once any mix of faults has
+  settled, the controller's count is compared with the real shaft, and each board's verdict with the one
+  that this count gives it.
+- That a bypassed floor is found.
 - That a swap is caught when one of the two boards is out of reach, and that swapped boards are named even
   if their floors are in doubt.
 - That with too many boards, one wrong memory is served only if a shaft with none gives the same count.
