@@ -327,7 +327,19 @@ test "among moved and second-hand boards, a new one takes its floor unless anoth
   var shaft = Shaft.new(floors, seed)
   shaft.noise = noise
   if cut is some(cable) { shaft.set_cut(cable, true) }
-  for (mix_up, _) in steps { shaft.mix_up(mix_up) }
+
+  // A count that began while a board's floor was free may still give it that floor.
+  var had_free_floor = Set<(Int, Int)>()
+  for (mix_up, _) in steps {
+    for place in 0..floors {
+      if mix_up is :flicker and not shaft.memories().has(Size(place)) {
+        had_free_floor.add((place, shaft.board_at(place).identity.serial))
+      }
+    }
+
+    shaft.mix_up(mix_up)
+  }
+
   shaft.fit(replaced, none)
   before = shaft.memories()
   served = shaft.served_once_settled()
@@ -339,9 +351,27 @@ test "among moved and second-hand boards, a new one takes its floor unless anoth
     } else if after[place] is none {
       expect any other in 0..floors { stands_in_the_way(after, other, place) }
     } else {
-      expect after[place] == place and served[place] != '-' and not before.has(place)
+      expect after[place] == place and served[place] != '-'
+      expect not before.has(place)
+        or had_free_floor.has((place, shaft.board_at(place).identity.serial))
     }
   }
+}
+
+test "a count that's under way can give a new board its floor before it hears of a spare" {
+  var shaft = Shaft.new(floors, 10)
+  shaft.noise = 2
+  shaft.set_cut(3, true)
+  shaft.fit(3, none)
+  for _ in 0..40 { shaft.flicker() }
+  shaft.fit(0, 3)
+  shaft.fit(1, none)
+  expect shaft.memories()[3] is none
+
+  while shaft.memories()[3] is none { _ = shaft.tick() }
+  expect shaft.board_at(3).relay.outlook is :agreed(census)
+    and census.boards.map(board => board.identity.serial) == [1, 2, 3, 6, 5]
+  expect shaft.served_once_settled() == "-1234"
 }
 
 type Trouble = act(Action) | mix_up(MixUp) | unlisted(Cable)
