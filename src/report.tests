@@ -371,3 +371,22 @@ test "the report finds a lone break beside an unlisted landing" {
 
   site.expect_stretch(page)
 }
+
+test "a floor that's in service isn't also called unreachable" {
+  floors: List<Text> = ["G", "1", "2", "3", "4", "5", "6"]
+  var shaft = Shaft.new(floors.size, 1)
+  for place in [0, 1] { shaft.bypass(place) }
+  shaft.fit(4, none)
+  shaft.fit(6, 4)
+  shaft.set_cut(5, true)
+  census = shaft.settle() else panic("a quiet loop settles")
+  expect text(census, floors).lines()[..7].join("\n") == """
+    Floor          Board  State
+    6              #9     out of service: remembers floor 4
+    5              #6     in service
+    4              ?      unreachable, condition unknown
+    one of 2 to 4  #8     unassigned: its count contradicts what others remember
+    3              #4     in service
+    2              #3     in service
+    """
+}
