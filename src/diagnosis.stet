@@ -64,6 +64,15 @@ pub fn opening(census: Census) -> Opening? {
     open.unreachable.high == census.floor_count - 1
   }
 
+  // They stop short of every floor that's in service, on each side.
+  claim if result is some(open) and census.gap is some(gap) {
+    every at, board in census.boards {
+      if board.landing.status is :decided(:serves(floor)) {
+        if at < gap { floor < open.unreachable.low } else { floor > open.unreachable.high }
+      }
+    }
+  }
+
   gap = try census.gap
 
   // Where the nearest boards are in doubt, this keeps every floor that may be beyond them.
