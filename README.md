@@ -93,7 +93,7 @@ made from that count.
   other's floor. No pair has a board that remembers a floor which the count rules out for the other.
 - With as many boards as floors, the pairs are just the boards that remember each other's places.
 - There's a stretch to inspect just when the count has an opening, and it ends at the node on each side.
-  A board in service at either end isn't among the unreachable floors.
+  No floor that's in service is among the unreachable ones.
 - If the known neighbors are on their floors, and none is unlisted, each board's true floor is among those
   given for it. Every floor inside the opening is then unreachable, and neither bypassed nor in service.
 

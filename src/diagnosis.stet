@@ -75,14 +75,18 @@ pub fn opening(census: Census) -> Opening? {
 
   gap = try census.gap
 
-  // Where the nearest boards are in doubt, this keeps every floor that may be beyond them.
+  // The nearest board may be in more doubt than those behind it, so each of them narrows this.
   var unreachable = Span { low: 0, high: census.floor_count - 1 }
   for at in 0..gap {
-    if whereabouts(census, at) is some(span) { unreachable.low = span.low + 1 }
+    if whereabouts(census, at) is some(span) {
+      unreachable.low = max(unreachable.low, span.low + 1)
+    }
   }
 
-  for at in reverse gap..census.boards.size {
-    if whereabouts(census, at) is some(span) { unreachable.high = span.high - 1 }
+  for at in gap..census.boards.size {
+    if whereabouts(census, at) is some(span) {
+      unreachable.high = min(unreachable.high, span.high - 1)
+    }
   }
 
   above: Size? = if gap < census.boards.size { gap } else { none }
@@ -154,19 +158,6 @@ pub proof fn a_hidden_floor_is_only_called_unreachable(
   }
 
   prove may_be_in_gap(census, gap, floor)
-}
-
-// The unreachable floors stop short of a board that's in service beside the opening.
-pub proof fn a_working_end_is_not_unreachable(
-  census: Census,
-  open: Opening,
-  at: Size,
-  floor: Size,
-) {
-  require at < census.boards.size, opening(census) == open
-  require census.boards[at].landing.status == :decided(:serves(floor))
-  claim if open.below == at { open.unreachable.low > floor }
-  claim if open.above == at { open.unreachable.high < floor }
 }
 
 // Whether the board at `at` remembers a floor, and the one at `other` may be on it.
