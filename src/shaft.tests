@@ -281,6 +281,27 @@ test "a moved board doesn't serve its old floor just because there are too many 
   expect shaft.served_once_settled() == "0-12--"
 }
 
+test "a moved board doesn't serve its old floor just because a landing is missing elsewhere" {
+  // The 2 and the 3 have a new board between them, so they can't both be right.
+  var shaft = Shaft.new(6, 1)
+  shaft.swap(1, 2)
+  shaft.fit(2, none)
+  if each(true, false) { shaft.bypass(4) } else { shaft.kill(4) }
+  expect shaft.served_once_settled() == "0----5"
+}
+
+test "a new board learns no floor from known neighbors that contradict each other" {
+  var shaft = Shaft.new(6, 1)
+  shaft.swap(1, 2)
+  for place in [2, 4] { shaft.fit(place, none) }
+  shaft.bypass(5)
+  _ = shaft.settle()
+  expect shaft.memories()[4] is none
+  shaft.wipe(1)
+  shaft.fit(5, none)
+  expect shaft.served_once_settled() == "012345"
+}
+
 // NOTES.md has this as an open question.
 test "a board that changes places with an unlisted neighbor can't be told from one that didn't" {
   var unmixed = Shaft.new(3, 1), mixed = Shaft.new(3, 1)
