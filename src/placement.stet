@@ -247,6 +247,15 @@ pub proof fn a_long_count_skips_no_floor(roll: Roll, lower: Size, upper: Size) {
   }
 }
 
+// Otherwise, any two in service have a floor between theirs for each board between them. So
+// whatever they remember, the floors that are served could all be true at once.
+pub proof fn served_floors_leave_room(roll: Roll, lower: Size, upper: Size) {
+  require lower < upper < roll.memories.size, roll.memories.size <= roll.floor_count
+  claim if roll.decide(lower) is :serves(low) and roll.decide(upper) is :serves(high) {
+    high - low >= upper - lower
+  }
+}
+
 // Whether the boards that have a memory remember higher and higher floors.
 spec fn memories_rise(memories: [Size?]) -> Bool {
   every upper in 0..memories.size {

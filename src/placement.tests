@@ -184,6 +184,32 @@ test "with too many boards, one wrong memory is only served if the count shows n
   }
 }
 
+test "in a short count, one wrong memory only misleads a board if the count shows no sign of it" {
+  shafts = layouts(6, each(1..6))
+  for actual in shafts {
+    for blank in 0..(1 << actual.size) {
+      at_home: List<Size?> =
+        List.filled_by(actual.size, at => if ((blank >> at) & 1) == 1 { none } else { actual[at] })
+      for place in 0..actual.size {
+        for remembered in 0..6 {
+          var memories = copy at_home
+          memories[place] = remembered
+          looks_unmixed = shafts.any(other => {
+            every at, memory in memories { memory is none or memory == other[at] }
+          })
+
+          if looks_unmixed { continue }
+          for at, floor in actual {
+            verdict = Roll { floor_count: 6, memories }.decide(at)
+            if verdict is :serves(served) { expect served == floor }
+            if verdict is :ambiguous(span) | :disputed(span) { expect span.has(floor) }
+          }
+        }
+      }
+    }
+  }
+}
+
 // Returns every way for this many boards to be new, or to remember one of five floors.
 fn all_memories(board_count: Size) -> List<List<Size?>> {
   if board_count == 0 { return [[]] }
