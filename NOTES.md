@@ -54,6 +54,9 @@ board, and at the same time one of these:
   needs a bypass just behind it. It may have been swapped with an unreachable board.
 - Any other board with a memory is a known neighbor, even one that's called misplaced. If it leaves a
   new board no room, that's reported as a contradiction, even when every landing answers.
+- In a short count, two known neighbors may have more boards than floors between them. If the counts allow
+  each its floor, both stop, as either may have been moved, and no new board takes a floor. So one moved
+  board can stop every board from there to a missing landing.
 - A new board doesn't take a floor that another board in the count remembers.
 - With too many boards, a known neighbor stays in service if there's a board for every floor below it
   and above it. If two such boards have too few between them, both stop, as either may have been moved.

@@ -72,6 +72,9 @@ made from that count.
   remembers. If the only boards out of place are swapped pairs and second-hand copies of boards that are
   at home, every new board takes its floor.
 - No two boards are given the same floor, and a board with a memory is given that floor or none.
+- Unless there are too many boards, any two in service have a floor for each board between them, whatever
+  they remember. Known neighbors that leave no room for each other, though the counts allow each its
+  floor, leave every new board unassigned.
 - If the known neighbors are on their floors, and every board is on a listed floor, no board is given a
   wrong one or has its true one ruled out, however many landings are missing.
 
@@ -114,6 +117,8 @@ made from that count.
   if their floors are in doubt.
 - That with too many boards, one wrong memory is served only if a shaft with none gives the same count.
   Every case of four floors, with one or two unlisted landings, is tried.
+- That in a short count, one wrong memory misleads a board only if a shaft with none gives the same count.
+  Every case of six floors on a closed loop is tried.
 - That a new board in a running shaft does come to take its floor among moved and second-hand ones.
 - All that's printed. Generated shafts compare the swapped and misplaced boards, the stretch to inspect and
   the unreachable row with where the boards and the breaks really are.

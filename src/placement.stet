@@ -21,17 +21,40 @@ pub type Verdict =
   | neighbors_conflict  // It's new, and what the others remember leaves it no floor.
   | disputed(Span)      // It remembers a floor that can't be confirmed, and is within this span.
 
-// Whether the board at `at` could be on this floor. The boards below it and above it need a floor
-// each, and so do the ones between it and any board whose floor is known.
+// Whether the board at `at` could be on this floor. No floor is possible while the known neighbors
+// contradict each other.
 spec fn is_possible(roll: Roll, known: [Size?], at: Int, floor: Int) -> Bool {
-  floor >= at
-    and roll.floor_count - 1 - floor >= roll.memories.size - 1 - at
+  has_room(roll, known, at, floor) and are_in_agreement(roll, known)
+}
+
+// The boards below the one at `at` and above it need a floor each.
+spec fn is_counted(roll: Roll, at: Int, floor: Int) -> Bool {
+  floor >= at and roll.floor_count - 1 - floor >= roll.memories.size - 1 - at
+}
+
+// So do the ones between it and any board whose floor is known.
+spec fn has_room(roll: Roll, known: [Size?], at: Int, floor: Int) -> Bool {
+  is_counted(roll, at, floor)
     and every other in 0..known.size { leaves_room(known[other], at - other, floor) }
 }
 
 spec fn leaves_room(neighbor: Size?, boards_up: Int, floor: Int) -> Bool {
   some(from) = neighbor else return true
   (boards_up < 0 or floor - from >= boards_up) and (boards_up > 0 or floor - from <= boards_up)
+}
+
+// Whether the known neighbors leave room for each other. One whose floor the counts rule out is
+// plainly the one at fault, so it casts no doubt on the rest.
+spec fn are_in_agreement(roll: Roll, known: [Size?]) -> Bool {
+  every upper in 0..known.size {
+    every lower in 0..upper {
+      if known[lower] is some(low) and known[upper] is some(high) {
+        if is_counted(roll, lower, low) and is_counted(roll, upper, high) {
+          high - low >= upper - lower
+        }
+      }
+    }
+  }
 }
 
 // Returns the floors that leave room for the boards counted below and above the one at `at`.
@@ -42,7 +65,7 @@ pub fn Roll.counted_span(self, at: Size) -> Span {
 // Narrows the counted span, to leave room for the boards between this one and each known neighbor.
 fn Roll.possible_span(self, known: [Size?], at: Size) -> Span {
   claim every floor: Int {
-    (result.low <= floor <= result.high) == is_possible(self, known, at, floor)
+    (result.low <= floor <= result.high) == has_room(self, known, at, floor)
   }
 
   claim result.low >= at and result.high <= @floor_count - (@memories.size - at)
@@ -54,7 +77,7 @@ fn Roll.possible_span(self, known: [Size?], at: Size) -> Span {
   for other, memory in known {
     // The span has just the floors that the neighbors so far leave possible.
     invariant every floor: Int {
-      (span.low <= floor <= span.high) == is_possible(self, known[..other], at, floor)
+      (span.low <= floor <= span.high) == has_room(self, known[..other], at, floor)
     }
 
     some(floor) = memory else continue
@@ -65,10 +88,34 @@ fn Roll.possible_span(self, known: [Size?], at: Size) -> Span {
   span
 }
 
+// Going up the shaft, the number of landings that are missing below each board can only grow.
+fn Roll.neighbors_agree(self, known: [Size?]) -> Bool {
+  claim result == are_in_agreement(self, known)
+
+  var missing = 0
+  for at, memory in known {
+    invariant are_in_agreement(self, known[..at])
+    invariant every lower in 0..at {
+      if known[lower] is some(low) and is_counted(self, lower, low) { low - lower <= missing }
+    }
+
+    invariant missing == 0 or any lower in 0..at {
+      known[lower] is some(low) and is_counted(self, lower, low) and low - lower == missing
+    }
+
+    some(floor) = memory else continue
+    if not @counted_span(at).has(floor) { continue }
+    if floor - at < missing { return false }
+    missing = floor - at
+  }
+
+  true
+}
+
 fn Roll.decide_new(self, known: [Size?], at: Size) -> Verdict {
   if @memories.size > @floor_count { return :counts_conflict }
   span = @possible_span(known, at)
-  if span.is_empty() { return :neighbors_conflict }
+  if span.is_empty() or not @neighbors_agree(known) { return :neighbors_conflict }
   if span.low < span.high { return :ambiguous(span) }
 
   // A board that's out of order may still be the one that belongs there.
@@ -102,6 +149,28 @@ fn Roll.fits_long_count(self, known: [Size?], at: Size, floor: Size) -> Bool {
   true
 }
 
+// With no more boards than floors, returns whether missing landings alone could explain why the one
+// at `at` is on this floor. If two known boards have too many between them, either may have been
+// moved.
+fn Roll.fits_short_count(self, known: [Size?], at: Size, floor: Size) -> Bool {
+  claim result
+    == (is_counted(self, at, floor) and every other, memory in known {
+      if memory is some(other_floor) and is_counted(self, other, other_floor) {
+        leaves_room(memory, at - other, floor)
+      }
+    })
+
+  if not @counted_span(at).has(floor) { return false }
+  for other, memory in known {
+    some(other_floor) = memory else continue
+    if not @counted_span(other).has(other_floor) { continue }
+    if other <= at and floor - other_floor < at - other { return false }
+    if other >= at and other_floor - floor < other - at { return false }
+  }
+
+  true
+}
+
 fn Roll.decide_remembering(self, known: [Size?], at: Size, floor: Size) -> Verdict {
   counted = @counted_span(at)
   possible = @possible_span(known, at)
@@ -110,10 +179,10 @@ fn Roll.decide_remembering(self, known: [Size?], at: Size, floor: Size) -> Verdi
   fits_counts = if counted.is_empty() {
     @fits_long_count(known, at, floor)
   } else {
-    counted.has(floor)
+    @fits_short_count(known, at, floor)
   }
 
-  span = if possible.is_empty() { counted } else { possible }
+  span = if possible.is_empty() or not @neighbors_agree(known) { counted } else { possible }
   if (known[at] is not none and fits_counts) or span.is_only(floor) {
     :serves(floor)
   } else {
@@ -174,9 +243,9 @@ pub fn Roll.decide(self, at: Size) -> Verdict {
     }
   }
 
-  // A known neighbor serves its floor whenever the counts allow it.
+  // A known neighbor serves its floor whenever the counts and the others allow it.
   claim if @memories[at] is some(floor) and is_known(self, at, floor) {
-    if @counted_span(at).has(floor) {
+    if @fits_short_count(@known_floors(), at, floor) {
       result == :serves(floor)
     } else {
       result is :serves(_) or result == :disputed(@counted_span(at))
@@ -253,6 +322,30 @@ pub proof fn served_floors_leave_room(roll: Roll, lower: Size, upper: Size) {
   require lower < upper < roll.memories.size, roll.memories.size <= roll.floor_count
   claim if roll.decide(lower) is :serves(low) and roll.decide(upper) is :serves(high) {
     high - low >= upper - lower
+  }
+
+  if roll.memories.size < roll.floor_count
+      and roll.decide(lower) is :serves(low)
+      and roll.decide(upper) is :serves(high) {
+    spec known = roll.known_floors()
+    grounds_for_serving(roll, lower, low)
+    grounds_for_serving(roll, upper, high)
+    if known[lower] is none and known[upper] is none {
+      prove if high - low < upper - lower { has_room(roll, known, upper, low + (upper - lower)) }
+    }
+  }
+}
+
+// In a short count, a board serves as a known neighbor that no other contradicts, or else because
+// it has just one possibility.
+proof fn grounds_for_serving(roll: Roll, at: Size, floor: Size) {
+  require at < roll.memories.size < roll.floor_count, roll.decide(at) == :serves(floor)
+  claim if roll.known_floors()[at] is some(remembered) {
+    remembered == floor and roll.fits_short_count(roll.known_floors(), at, floor)
+  } else {
+    every other: Int {
+      is_possible(roll, roll.known_floors(), at, other) == (other == floor)
+    }
   }
 }
 
