@@ -90,6 +90,14 @@ test "a dead board stops only its own landing" {
   expect shaft.reboot(1) fails NoLiveBoard { place: 1 }
 }
 
+test "a swap and a dead board don't stop the landings between them" {
+  var shaft = Shaft.new(6, 1)
+  shaft.swap(0, 1)
+  shaft.fit(2, none)
+  shaft.kill(4)
+  expect shaft.served_once_settled() == "--23-5"
+}
+
 test "a reboot doesn't interrupt the other landings" {
   var shaft = Shaft.new(4, 1)
   shaft.set_cut(2, each(true, false))
