@@ -132,6 +132,42 @@ test "a board beside an opening isn't trusted if it may belong beyond it" {
   expect Roll { floor_count: 5, memories: [0, 1, 4], gap: 1 }.decide(1) == :disputed(between(1, 3))
 }
 
+test "with no bypass, swaps among the boards in reach cost no board at home its trust" (
+  blank: List<Position>,
+  swaps: List<(Position, Position)>,
+) {
+  gap = each(0..6)
+  hidden = each(1..=6 - gap)
+  actual = landings_in(63).filter(floor => floor < gap or floor >= gap + hidden)
+  var memories: List<Size?> =
+    actual.map(floor => if blank.first_items(2).has(floor) { none } else { floor })
+  for (first, second) in swaps.first_items(3) {
+    if memories.get(first) is some(some(_)) and memories.get(second) is some(some(_)) {
+      memories.swap(first, second)
+    }
+  }
+
+  possible = layouts(6, actual.size).filter(layout => {
+    every at, floor in actual { memories[at] != floor or layout[at] == floor }
+  })
+
+  for at, floor in actual {
+    verdict = Roll { floor_count: 6, memories, gap }.decide(at)
+    is_certain = possible.all(layout => layout[at] == floor)
+    if memories[at] == floor or (memories[at] is none and is_certain) {
+      expect verdict == :serves(floor)
+    } else {
+      expect verdict is not :serves(_)
+    }
+  }
+}
+
+test "a swap behind a board beside an opening doesn't hide that it may belong beyond it" {
+  // The 4 may be on floor 3, though it's no farther from the 2 than that one's place allows.
+  expect Roll { floor_count: 6, memories: [2, 1, 0, 4, 5], gap: 4 }.decide(3)
+    == :disputed(between(3, 4))
+}
+
 test "a bypass farther from the opening costs no board its floor" {
   roll = Roll { floor_count: 8, memories: [0, 2, 3, 4, 5, 7], gap: 3 }
   for at, memory in roll.memories { expect roll.decide(at) is :serves(floor) and floor == memory }
