@@ -51,7 +51,8 @@ board, and at the same time one of these:
   shares its memory with another, or if it's called swapped. It serves its floor only if the counts and
   the known neighbors put it exactly there.
 - The same goes for the last remembering board before an opening, in a short count, if its floor
-  needs a bypass just behind it. It may have been swapped with an unreachable board.
+  needs a bypass between it and the nearest board behind it that's in order. It may have been swapped
+  with an unreachable board.
 - Any other board with a memory is a known neighbor, even one that's called misplaced. If it leaves a
   new board no room, that's reported as a contradiction, even when every landing answers.
 - In a short count, two known neighbors may have more boards than floors between them. If the counts allow

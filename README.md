@@ -115,6 +115,7 @@ made from that count.
 - That a bypassed floor is found.
 - That a swap is caught when one of the two boards is out of reach, and that swapped boards are named even
   if their floors are in doubt.
+- That with no bypass, swaps among the boards in reach stop no board that's at home beside an opening.
 - That with too many boards, one wrong memory is served only if a shaft with none gives the same count.
   Every case of four floors, with one or two unlisted landings, is tried.
 - That in a short count, one wrong memory misleads a board only if a shaft with none gives the same count.

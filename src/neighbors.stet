@@ -112,22 +112,30 @@ spec fn are_new(memories: [Size?], low: Int, high: Int) -> Bool {
   }
 }
 
+// Whether none of them has a memory that sorting would leave alone.
+spec fn none_in_order(memories: [Size?], low: Int, high: Int) -> Bool {
+  every at, memory in memories {
+    if low <= at < high and memory is some(floor) { not sorts_to(memories, at, floor) }
+  }
+}
+
 // Whether this floor is too high for the board at `at` unless a landing is missing between it and
-// the next board down that has a memory, or the bottom of the shaft.
+// the next board down that's in order, or the bottom of the shaft. The memory of a board that's out
+// of order says nothing about its place.
 spec fn needs_bypass_below(roll: Roll, at: Int, floor: Int) -> Bool {
-  (floor > at or not are_new(roll.memories, 0, at)) and every other, memory in roll.memories {
-    if other < at and memory is some(behind) and are_new(roll.memories, other + 1, at) {
-      floor - behind > at - other
+  (floor > at or not none_in_order(roll.memories, 0, at)) and every other, memory in roll.memories {
+    if other < at and memory is some(behind) and sorts_to(roll.memories, other, behind) {
+      if none_in_order(roll.memories, other + 1, at) { floor - behind > at - other }
     }
   }
 }
 
 spec fn needs_bypass_above(roll: Roll, at: Int, floor: Int) -> Bool {
   (roll.floor_count - floor > roll.memories.size - at
-      or not are_new(roll.memories, at + 1, roll.memories.size))
+      or not none_in_order(roll.memories, at + 1, roll.memories.size))
     and every other, memory in roll.memories {
-      if other > at and memory is some(behind) and are_new(roll.memories, at + 1, other) {
-        behind - floor > other - at
+      if other > at and memory is some(behind) and sorts_to(roll.memories, other, behind) {
+        if none_in_order(roll.memories, at + 1, other) { behind - floor > other - at }
       }
     }
 }
@@ -145,8 +153,37 @@ spec fn is_suspect(roll: Roll, at: Int, floor: Int) -> Bool {
     }
 }
 
-fn Roll.is_suspect_at_gap(self, at: Size, floor: Size) -> Bool {
+// Returns the memories that sorting would leave alone.
+fn Roll.unmoved_floors(self) -> List<Size?> {
+  claim are_unmoved(result, @memories)
+
+  in_order = @in_order()
+  prove every at, memory in @memories {
+    if memory is some(floor) { (in_order[at] == floor) == sorts_to(@memories, at, floor) }
+  } by {
+    sorts_to_one_floor(@memories, at, memory else 0, in_order[at] else 0)
+  }
+
+  List.filled_by(@memories.size, at => if in_order[at] == @memories[at] {
+    @memories[at]
+  } else {
+    none
+  })
+}
+
+spec fn are_unmoved(unmoved: [Size?], memories: [Size?]) -> Bool {
+  unmoved.size == memories.size and every at, memory in memories {
+    if memory is some(floor) and sorts_to(memories, at, floor) {
+      unmoved[at] == memory
+    } else {
+      unmoved[at] is none
+    }
+  }
+}
+
+fn Roll.is_suspect_at_gap(self, unmoved: [Size?], at: Size, floor: Size) -> Bool {
   require at < @memories.size
+  proved require are_unmoved(unmoved, @memories)
   claim result == is_suspect(self, at, floor)
 
   gap = @gap else return false
@@ -158,14 +195,14 @@ fn Roll.is_suspect_at_gap(self, at: Size, floor: Size) -> Bool {
     }
 
     for other in reverse 0..at {
-      if @memories[other] is some(behind) { return floor - behind > at - other }
+      if unmoved[other] is some(behind) { return floor - behind > at - other }
     }
 
     floor > at
   } else {
     if @memories[gap..at].any(memory => memory is not none) { return false }
     for other in at + 1..@memories.size {
-      if @memories[other] is some(behind) { return behind - floor > other - at }
+      if unmoved[other] is some(behind) { return behind - floor > other - at }
     }
 
     @floor_count - floor > @memories.size - at
@@ -217,7 +254,7 @@ fn Roll.known_floors(self) -> List<Size?> {
     if memory is some(floor) { (result[at] is not none) == is_known(self, at, floor) }
   }
 
-  in_order = @in_order()
+  unmoved = @unmoved_floors()
   repeated = @repeated_floors()
   var known = copy @memories
   for at, memory in @memories {
@@ -233,15 +270,11 @@ fn Roll.known_floors(self) -> List<Size?> {
     }
 
     some(floor) = memory else continue
-    prove (in_order[at] == floor) == sorts_to(@memories, at, floor) by {
-      sorts_to_one_floor(@memories, at, floor, in_order[at] else 0)
-    }
-
     prove repeated.has(floor)
       == (@memories.count(each_one => each_one is some(other) and other == floor) != 1)
-    is_in_doubt = in_order[at] != floor
+    is_in_doubt = unmoved[at] is none
       or repeated.has(floor)
-      or @is_suspect_at_gap(at, floor)
+      or @is_suspect_at_gap(unmoved, at, floor)
       or @has_changed_places(at)
     if is_in_doubt { known[at] = none }
   }
