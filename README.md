@@ -97,6 +97,7 @@ made from that count.
 - With as many boards as floors, the pairs are just the boards that remember each other's places.
 - There's a stretch to inspect just when the count has an opening, and it ends at the node on each side.
   No floor that's in service is among the unreachable ones.
+- A floor is called bypassed just when it isn't unreachable and no board's row allows it.
 - If the known neighbors are on their floors, and none is unlisted, each board's true floor is among those
   given for it. Every floor inside the opening is then unreachable, and neither bypassed nor in service.
 
@@ -112,7 +113,7 @@ made from that count.
   its real floor on every tick, and check that a repaired shaft recovers. Once any mix of faults has
   settled, the controller's count is compared with the real shaft, and each board's verdict with the one
   that this count gives it.
-- That a bypassed floor is found.
+- That the rows are narrow enough for a bypassed floor to be found.
 - That a swap is caught when one of the two boards is out of reach, and that swapped boards are named even
   if their floors are in doubt.
 - That with no bypass, swaps among the boards in reach stop no board that's at home beside an opening.

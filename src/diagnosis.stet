@@ -102,6 +102,15 @@ pub fn bypassed_floors(census: Census) -> List<Int> {
       }
   }
 
+  // Every other floor is unreachable, or may have one of the boards on it.
+  claim every floor in 0..census.floor_count {
+    result.has(floor)
+      or (opening(census) is some(open) and open.unreachable.has(floor))
+      or any at in 0..census.boards.size {
+        if whereabouts(census, at) is some(span) { span.has(floor) }
+      }
+  }
+
   var spans = List.filled_by(census.boards.size, at => whereabouts(census, at))
   if opening(census) is some(open) { spans.push(open.unreachable) }
   List

@@ -209,6 +209,14 @@ pub fn Roll.decide(self, at: Size) -> Verdict {
     }
   }
 
+  // Several possibilities are never called a conflict, even if other boards remember them all.
+  claim if result is :neighbors_conflict {
+    every floor: Int {
+      not is_possible(self, @known_floors(), at, floor)
+        or not is_possible(self, @known_floors(), at, floor + 1)
+    }
+  }
+
   claim if result is :ambiguous(span) {
     span.low < span.high and every floor: Int {
       (span.low <= floor <= span.high) == is_possible(self, @known_floors(), at, floor)
