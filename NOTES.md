@@ -8,6 +8,20 @@
   harmless, and the report then gives it that floor too, even as an end of the stretch to inspect.
   Today a board stops if the count contradicts its floor, and otherwise serves. Stopping them all would
   close the gap, but one unlisted landing would then stop the shaft.
+- **Should a new board wait until the loop is closed?** Rules 2 and 3 can't always hold otherwise, since
+  heavy noise can hide a landing, which an unlisted one then makes up for. After `floors G 1 2 3`,
+  `replace *`, `unlisted M above G`, `cut above 3`, `noise 85` and `wait 5000`, with `--seed 2`, the board
+  on M has learned floor 1 for good. Today one break doesn't hold up a new board. Waiting would close the
+  gap, but no replacement would then work until the cable was mended.
+- **When every landing answers, should a misplaced board that's in order stop all new boards, or none?**
+  Today it stops only those that it leaves no room. After `floors G 1 2 3 4`, `swap 1 2` and `replace 1 3`,
+  the new board on 1 waits and the one on 3 serves. `unlisted M above G`, `replace 2` and `bypass 3` print
+  the same report, and there the board that learns 3 is on 2. Stopping all would guard against that, and
+  stopping none would let the board on 1 serve.
+- **Should a pair whose floors are in doubt be called only "possibly swapped"?** The ticket on swapped
+  boards keeps such pairs, and one of the two may be at home. After `floors G 1 2`, `swap G 2` and `kill 2`,
+  the report has me exchange the boards on G and 1, though the one on 1 never moved. A second-hand board
+  and an unlisted landing can do the same.
 
 ## Rules that must always hold
 1. A new board never guesses. It takes a floor only when the counts and its known neighbors leave
@@ -31,11 +45,12 @@
 10. Known neighbors count while the count is short, so one bypass doesn't stop every replacement.
 
 Some faults together look exactly like a milder one, and can then give a board the wrong floor, or a
-wrong line in the report, such as the wrong pair called swapped. It takes a bypassed, dead or unreachable
-board, and at the same time one of these:
+wrong line in the report. Apart from the open questions above, it takes a bypassed, dead or unreachable
+board, even one that only noise has cut off, and at the same time one of these:
 - a board on an unlisted landing, which makes up the count
-- a board that remembers a wrong floor which still fits between its neighbors', as a second-hand or
-  moved board may. One swap of two remembering boards is caught, even if one is out of reach.
+- a board with a wrong memory that putting the remembered floors in order would leave alone, as with a
+  second-hand or moved board. One swap of two remembering boards gives no board a wrong floor, even if
+  one is out of reach, but a second swap or a second-hand board can hide it.
 
 ## Other rules that a user would notice
 - Where the table shows a single floor for each of two boards, they're called swapped exactly when each
@@ -63,7 +78,8 @@ board, and at the same time one of these:
   and above it. If two such boards have too few between them, both stop, as either may have been moved.
   A missing landing together with two unlisted ones can look the same, and stop boards that are at home.
 - A dead board looks like a break on each side of it, so it's reported as unreachable.
-- Where the boards beside an opening are in doubt, the unreachable floors are all those that may be.
+- Where the boards beside an opening are in doubt, the unreachable floors are all those that may be, even
+  if there's only one break. They never include a floor that's in service.
 - A cable that delivers no sound frame for 32 ticks counts as broken, even if noise is the cause.
 - A report gives up on a count that hasn't settled in 40 × (landings + 32) ticks.
 - The first boards are numbered from #1 at the bottom, and each one that's fitted gets the next number.

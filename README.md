@@ -25,7 +25,7 @@ Inspect the cable between floor 3 and floor 4.
 
 `tmp/main examples/tour.txt` shows each kind of trouble in turn, and `--seed N` chooses other noise.
 The exit code is 0 if the last report finds the shaft sound, 1 if it needs a mechanic, 2 for a wrong
-scenario or option, and 3 if output was lost.
+scenario or option, 3 if output was lost, and 141 if its reader closed the pipe.
 
 A scenario has one step on each line, and `#` starts a comment. Time passes only in the last three.
 
@@ -87,9 +87,10 @@ made from that count.
 **Too many boards**
 - A board in service has a board for every floor below it and above it, and any two have one for every
   floor between them. If the only mix-ups are swaps among the remembering boards, no moved board serves.
-- If every floor answers, unlisted landings with new boards stop none of the boards that are at home.
+- If every floor answers and every board with a memory is at home, unlisted landings with new boards stop
+  none of them.
 - This stops short of "never the wrong floor". A board that's moved among new ones, or onto the unlisted
-  landing, can leave no trace in the count. That's the open question in NOTES.md.
+  landing, can leave no trace in the count. That's the first open question in NOTES.md.
 
 **What the controller concludes**
 - Two boards that the count puts on one floor each are paired as swapped just when each remembers the
