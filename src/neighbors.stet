@@ -27,8 +27,6 @@ proof fn sorted_position(floors: [Size], at: Int) {
   claim floors.count(other => other < floors[at])
     <= at
     < floors.count(other => other < floors[at] + 1)
-
-  prove floors == floors[..at + 1] + floors[at + 1..]
 }
 
 // Returns the memories as they'd be if the boards that have one were put back in order.
@@ -158,12 +156,6 @@ fn Roll.unmoved_floors(self) -> List<Size?> {
   claim are_unmoved(result, @memories)
 
   in_order = @in_order()
-  prove every at, memory in @memories {
-    if memory is some(floor) { (in_order[at] == floor) == sorts_to(@memories, at, floor) }
-  } by {
-    sorts_to_one_floor(@memories, at, memory else 0, in_order[at] else 0)
-  }
-
   List.filled_by(@memories.size, at => if in_order[at] == @memories[at] {
     @memories[at]
   } else {
@@ -258,9 +250,7 @@ fn Roll.known_floors(self) -> List<Size?> {
   repeated = @repeated_floors()
   var known = copy @memories
   for at, memory in @memories {
-    invariant known.size == @memories.size
     invariant every later in at..known.size { known[later] == @memories[later] }
-    invariant every done in 0..at { known[done] is none or known[done] == @memories[done] }
     invariant every done in 0..at {
       if @memories[done] is some(floor) { (known[done] is not none) == is_known(self, done, floor) }
     }

@@ -94,6 +94,7 @@ fn Roll.neighbors_agree(self, known: [Size?]) -> Bool {
 
   var missing = 0
   for at, memory in known {
+    // The boards so far agree, and `missing` is the most that any of them needs below it.
     invariant are_in_agreement(self, known[..at])
     invariant every lower in 0..at {
       if known[lower] is some(low) and is_counted(self, lower, low) { low - lower <= missing }
@@ -479,7 +480,6 @@ pub proof fn a_shuffle_misleads_no_board(roll: Roll, homes: [Size?], at: Size, f
   if homes[at] is some(home) {
     rising_memories_are_in_order(homes, at, home)
     same_blanks(roll.memories, homes, at)
-    prove sorts_to(roll.memories, at, home)
 
     // Sorting gives each place its own floor back, so only a board that's at home is left alone.
     sorts_to_one_floor(roll.memories, at, floor, home)
