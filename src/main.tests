@@ -233,9 +233,63 @@ test "a swap is named even if an unlisted landing leaves its floors unknown" wit
     ?      #6     unassigned: contradictory counts, 1 below and 4 above
     G      #1     in service
     Contradictory counts: 6 boards answered for a list of 5 floors. Look for an unlisted landing.
-    Swapped: boards #4 and #2, which belong on floors 3 and 1.
+    Possibly swapped: boards #4 and #2 remember floors 3 and 1. Check which floor each is on before moving either.
 
     """
 
   with_tool(() => expect_trouble("floors G 1 2 3 4\nswap 1 3\nunlisted M above G\n", report))
+}
+
+test "a board at home beside a dead one is only called possibly swapped" with scenarios {
+  report = """
+    Report 1, at tick 73
+    Floor   Board  State
+    4       #5     in service
+    3       ?      unreachable, condition unknown
+    2 or 3  #3     out of service: remembers floor 2
+    1 or 2  #4     out of service: remembers floor 3
+    G       #1     in service
+    Short count: 4 boards answered for a list of 5 floors.
+    Possibly swapped: boards #4 and #3 remember floors 3 and 2. Check which floor each is on before moving either.
+    Inspect the cable between board #3 and floor 4. It may have more than one break, or a dead board.
+
+    """
+
+  with_tool(() => expect_trouble("floors G 1 2 3 4\nswap 1 3\nkill 3\n", report))
+}
+
+test "possible and sure swaps are listed together, from the bottom up" with scenarios {
+  report = """
+    Report 1, at tick 54
+    Floor   Board  State
+    7       #8     in service
+    6       #6     out of service: remembers floor 5
+    5       #7     out of service: remembers floor 6
+    4       #5     in service
+    2 or 3  #2     out of service: remembers floor 1
+    1 or 2  #4     out of service: remembers floor 3
+    G       #1     in service
+    Short count: 7 boards answered for a list of 8 floors.
+    Possibly swapped: boards #4 and #2 remember floors 3 and 1. Check which floor each is on before moving either.
+    Swapped: boards #7 and #6, which belong on floors 6 and 5.
+
+    """
+
+  with_tool(() => expect_trouble("floors G 1 2 3 4 5 6 7\nswap 1 3\nbypass 2\nswap 5 6\n", report))
+}
+
+test "a swap is only possible if just one of its two floors is in doubt" with scenarios {
+  report = """
+    Report 1, at tick 45
+    Floor   Board  State
+    3 or 4  #2     out of service: remembers floor 1
+    2       #3     in service
+    1       #5     out of service: remembers floor 4
+    G       #1     in service
+    Short count: 4 boards answered for a list of 5 floors.
+    Possibly swapped: boards #5 and #2 remember floors 4 and 1. Check which floor each is on before moving either.
+
+    """
+
+  with_tool(() => expect_trouble("floors G 1 2 3 4\nswap 1 4\nbypass 3\n", report))
 }
