@@ -390,3 +390,75 @@ test "a floor that's in service isn't also called unreachable" {
     2              #3     in service
     """
 }
+
+type Trouble = mix_up(MixUp) | fault(Fault) | unlisted(Cable)
+type Troubles = List<Trouble> where it.size <= 4
+
+fn Shaft.suffer(edit self, trouble: Trouble) {
+  match trouble {
+    :mix_up(:swap(first, second)) => @swap(first, second)
+    :mix_up(:spare(place, memory)) => @fit(place, memory)
+    :mix_up(:replace(place)) | :fault(:replace(place)) => @fit(place, none)
+    :fault(:cut(cable)) => @set_cut(cable, true)
+    :fault(:kill(place)) => {
+      @fit(place, none)  // The landing may have no working board to kill.
+      @kill(place)
+    }
+    :fault(:bypass(place)) => @bypass(place)
+    :unlisted(place) => @splice(place)
+  }
+}
+
+// Returns what the table has in the Floor column for a board, such as "#4".
+fn floor_shown(page: Str, board: Str) -> Text {
+  row = page.lines().first_where(line => line.contains("  {board}  "))
+    else panic("every board in a count has a row")
+  row.cut_text("  ").0
+}
+
+test "whatever is wrong, a swap is only stated as a fact if the table shows both boards' floors" (
+  first: Place,
+  second: Place,
+  troubles: Troubles,
+) {
+  var shaft = Shaft.new(names.size, 1)
+  shaft.swap(first, second)
+  for trouble in troubles { shaft.suffer(trouble) }
+  census = shaft.settle() else panic("a quiet loop settles")
+  page = text(census, names)
+
+  var expected = List<Text>()
+  for (lower, upper) in diagnosis.swapped_pairs(census) {
+    boards = [lower, upper].map(at => serial(census, at))
+    memories = [lower, upper].map(at => remembered(census, at, names))
+    shown = boards.map(board => floor_shown(page, board))
+    (pair, floors) = (boards.join(" and "), memories.join(" and "))
+    if shown.all(floor => names.has(floor)) {
+      expect shown == memories.reversed()
+      expected.push("Swapped: boards {pair}, which belong on floors {floors}.")
+    } else {
+      advice = "Check which floor each is on before moving either."
+      expected.push("Possibly swapped: boards {pair} remember floors {floors}. {advice}")
+    }
+
+    for board in boards { expect not page.contains(": board {board} ") }
+  }
+
+  expect page.lines().filter(line => line.contains("wapped")).join("\n") == expected.join("\n")
+}
+
+test "after one swap, no missing landings make the report send a board away from its home" {
+  lower = each(0..4)
+  upper = each(lower + 1..5)
+  page = report_after((edit shaft) => {
+    shaft.swap(lower, upper)
+    dead = each(0..=5)
+    bypassed = each(0..=5)
+    if dead < 5 { shaft.kill(dead) }
+    if bypassed < 5 { shaft.bypass(bypassed) }
+  })
+
+  for line in page.lines().filter(line => line.starts_with("Swapped")) {
+    expect line.starts_with("Swapped: boards #{upper + 1} and #{lower + 1},")
+  }
+}
