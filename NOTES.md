@@ -18,10 +18,6 @@
   the new board on 1 waits and the one on 3 serves. `unlisted M above G`, `replace 2` and `bypass 3` print
   the same report, and there the board that learns 3 is on 2. Stopping all would guard against that, and
   stopping none would let the board on 1 serve.
-- **Should a pair whose floors are in doubt be called only "possibly swapped"?** The ticket on swapped
-  boards keeps such pairs, and one of the two may be at home. After `floors G 1 2`, `swap G 2` and `kill 2`,
-  the report has me exchange the boards on G and 1, though the one on 1 never moved. A second-hand board
-  and an unlisted landing can do the same.
 
 ## Rules that must always hold
 1. A new board never guesses. It takes a floor only when the counts and its known neighbors leave
@@ -43,6 +39,8 @@
 9. A swapped board doesn't relearn its floor. It keeps its memory, serves no floor and is reported,
    until a mechanic puts it back or wipes it.
 10. Known neighbors count while the count is short, so one bypass doesn't stop every replacement.
+11. Two boards are called swapped without "possibly" only when the table gives each a single floor, and
+    each remembers the other's.
 
 Some faults together look exactly like a milder one, and can then give a board the wrong floor, or a
 wrong line in the report. Apart from the open questions above, it takes a bypassed, dead or unreachable
@@ -55,16 +53,17 @@ board, even one that only noise has cut off, and at the same time one of these:
 ## Other rules that a user would notice
 - Where the table shows a single floor for each of two boards, they're called swapped exactly when each
   remembers the other's floor, whatever else is in the shaft.
-- Where it shows several floors or `?` for either, they're called swapped if both are out of service and
-  putting the remembered floors in order would exchange theirs, unless one remembers a floor that the
-  other's row rules out. A `?` rules out none. If two boards remember one floor, this can put a board in
-  more than one pair.
-- An out-of-service board that isn't in a pair gets its own line.
+- Where it shows several floors or `?` for either, they're called possibly swapped if both are out of
+  service and putting the remembered floors in order would exchange theirs, unless one remembers a floor
+  that the other's row rules out. A `?` rules out none. One of the two may be at home, so I'm told to check
+  their floors first. If two boards remember one floor, this can put a board in more than one pair.
+- Pairs of both kinds are listed together, by their lower boards from the bottom up. An out-of-service
+  board that's in neither kind gets its own line.
 - A board serves no floor from a reboot until it's in an agreed count, or while it's cut off from the
   controller. Another board's reboot doesn't interrupt it.
 - A board isn't a known neighbor if putting the remembered floors in order would change its own, if it
-  shares its memory with another, or if it's called swapped. It serves its floor only if the counts and
-  the known neighbors put it exactly there.
+  shares its memory with another, or if it's in either kind of pair. It serves its floor only if the
+  counts and the known neighbors put it exactly there.
 - The same goes for the last remembering board before an opening, in a short count, if its floor
   needs a bypass between it and the nearest board behind it that's in order. It may have been swapped
   with an unreachable board.

@@ -23,6 +23,9 @@ Swapped: boards #3 and #1, which belong on floors 2 and G.
 Inspect the cable between floor 3 and floor 4.
 ```
 
+If the table leaves either board's floor in doubt, the line says "Possibly swapped". One of the two may
+then be at home, so check which floor each is on before you move either.
+
 `tmp/main examples/tour.txt` shows each kind of trouble in turn, and `--seed N` chooses other noise.
 The exit code is 0 if the last report finds the shaft sound, 1 if it needs a mechanic, 2 for a wrong
 scenario or option, 3 if output was lost, and 141 if its reader closed the pipe.
@@ -79,7 +82,8 @@ made from that count.
   wrong one or has its true one ruled out, however many landings are missing.
 
 **Known neighbors**
-- They are exactly the boards that NOTES.md describes. A board that's called swapped is never one.
+- They are exactly the boards that NOTES.md describes. A board that's called swapped, even possibly, is
+  never one.
 - If the only mix-ups are swaps among the remembering boards in the count, no moved board is one.
 - If the boards that remember a floor are on it, and none is unlisted, each is a known neighbor and stays
   in service. The exception is one beside an opening, with a landing missing just behind it.
@@ -95,7 +99,11 @@ made from that count.
 **What the controller concludes**
 - Two boards that the count puts on one floor each are paired as swapped just when each remembers the
   other's floor. No pair has a board that remembers a floor which the count rules out for the other.
-- With as many boards as floors, the pairs are just the boards that remember each other's places.
+- A pair's line begins with "Swapped" just when each of its boards has a single floor, and remembers the
+  other's. If the known neighbors are on their floors, and none is unlisted, exchanging those two puts both
+  on the floors that they remember.
+- With as many boards as floors, the pairs are just the boards that remember each other's places, and none
+  is only possibly swapped.
 - There's a stretch to inspect just when the count has an opening, and it ends at the node on each side.
   No floor that's in service is among the unreachable ones.
 - A floor is called bypassed just when it isn't unreachable and no board's row allows it.
@@ -123,8 +131,9 @@ made from that count.
 - That in a short count, one wrong memory misleads a board only if a shaft with none gives the same count.
   Every case of six floors on a closed loop is tried.
 - That a new board in a running shaft does come to take its floor among moved and second-hand ones.
-- All that's printed. Generated shafts compare the swapped and misplaced boards, the stretch to inspect and
-  the unreachable row with where the boards and the breaks really are.
+- All that's printed, but for the first word of a pair's line. Generated shafts compare each pair's line
+  with the table. They also compare the swapped and misplaced boards, the stretch to inspect and the
+  unreachable row with where the boards and the breaks really are.
 - The scenario reader and the refusal of damaged frames. Frames carry a 32-bit checksum and signatures are
   64-bit digests, so both guard against accidents and not against attackers.
 

@@ -202,7 +202,7 @@ spec fn has_grounds(census: Census, in_order: [Size?], lower: Size, upper: Size)
         and in_order[upper] != census.boards[upper].landing.memory))
 }
 
-// Returns each pair of boards that remember each other's floors, with the lower board first.
+// Returns each pair of boards that are or may be in each other's places, with the lower one first.
 pub fn swapped_pairs(census: Census) -> List<(Size, Size)> {
   // No board is sent to the place of one that can't be on its floor.
   claim every (lower, upper) in result {
@@ -256,6 +256,16 @@ pub fn swapped_pairs(census: Census) -> List<(Size, Size)> {
   pairs
 }
 
+// Returns whether one of the swapped pairs is sure, which takes a single floor for each board.
+pub fn is_sure_swap(census: Census, lower: Size, upper: Size) -> Bool {
+  // Each of them then remembers the other's floor.
+  claim if swapped_pairs(census).has((lower, upper)) {
+    result == (belongs_at(census, lower, upper) and belongs_at(census, upper, lower))
+  }
+
+  is_one_floor(whereabouts(census, lower)) and is_one_floor(whereabouts(census, upper))
+}
+
 // Returns whether a board with these whereabouts may be on a floor that another remembers.
 fn may_be_on(floors: Span?, memory: Size?) -> Bool {
   floor = memory else return false
@@ -269,7 +279,32 @@ fn is_disputed(census: Census, at: Size) -> Bool {
   census.boards[at].landing.status is :decided(:disputed(_))
 }
 
-// A board that's called swapped is never a known neighbor, however long or short the count is.
+// Exchanging the boards of a sure swap puts both on the floors that they remember, unless a known
+// neighbor is in the wrong place while a landing is missing.
+pub proof fn a_sure_swap_is_real(census: Census, actual: [Int], lower: Size, upper: Size) {
+  require lower < upper < census.boards.size, placement.is_layout(census.roll(), actual)
+  require placement.known_are_at_home(census.roll(), actual)
+    or census.boards.size == census.floor_count
+  require if census.boards[lower].landing.status is :decided(verdict) {
+    verdict == census.roll().decide(lower)
+  }
+
+  require if census.boards[upper].landing.status is :decided(verdict) {
+    verdict == census.roll().decide(upper)
+  }
+
+  claim if swapped_pairs(census).has((lower, upper)) and is_sure_swap(census, lower, upper) {
+    census.boards[lower].landing.memory is some(lower_home)
+      and lower_home == actual[upper]
+      and census.boards[upper].landing.memory is some(upper_home)
+      and upper_home == actual[lower]
+  }
+
+  whereabouts_are_true(census, actual, lower)
+  whereabouts_are_true(census, actual, upper)
+}
+
+// A board in a pair, sure or not, is never a known neighbor, however long or short the count is.
 pub proof fn a_swapped_board_is_not_trusted(census: Census, lower: Size, upper: Size) {
   require lower < upper < census.boards.size, swapped_pairs(census).has((lower, upper))
   require if census.boards[lower].landing.status is :decided(verdict) {
@@ -312,6 +347,9 @@ pub proof fn a_full_count_names_just_the_swaps(census: Census, lower: Size, uppe
   claim swapped_pairs(census).has((lower, upper))
     == (census.boards[lower].landing.memory == upper
       and census.boards[upper].landing.memory == lower)
+
+  // None of them is only possibly swapped.
+  claim if is_sure_swap(census, lower, upper) returns is_sure { is_sure }
 }
 
 // Returns whether the loop is closed, with one board for each floor and all of them in service.

@@ -73,11 +73,7 @@ fn findings(census: Census, names: [Text]) -> List<Text> {
   }
 
   pairs = diagnosis.swapped_pairs(census)
-  for (lower, upper) in pairs {
-    boards = "{serial(census, lower)} and {serial(census, upper)}"
-    floors = "{remembered(census, lower, names)} and {remembered(census, upper, names)}"
-    lines.push("Swapped: boards {boards}, which belong on floors {floors}.")
-  }
+  for (lower, upper) in pairs { lines.push(swap_finding(census, lower, upper, names)) }
 
   for at in 0..census.boards.size {
     is_paired = pairs.any(((lower, upper)) => at == lower or at == upper)
@@ -86,6 +82,20 @@ fn findings(census: Census, names: [Text]) -> List<Text> {
 
   if diagnosis.opening(census) is some(open) { lines.push(inspection(census, open, names)) }
   lines
+}
+
+// Describes a pair of boards. If either one's floor is in doubt, one of the two may be at home.
+fn swap_finding(census: Census, lower: Size, upper: Size, names: [Text]) -> Text {
+  claim result.starts_with("Swapped") == diagnosis.is_sure_swap(census, lower, upper)
+
+  boards = "{serial(census, lower)} and {serial(census, upper)}"
+  floors = "{remembered(census, lower, names)} and {remembered(census, upper, names)}"
+  if diagnosis.is_sure_swap(census, lower, upper) {
+    "Swapped: boards {boards}, which belong on floors {floors}."
+  } else {
+    advice = "Check which floor each is on before moving either."
+    "Possibly swapped: boards {boards} remember floors {floors}. {advice}"
+  }
 }
 
 // Describes a board that's at odds with its count.
