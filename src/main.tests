@@ -293,3 +293,100 @@ test "a swap is only possible if just one of its two floors is in doubt" with sc
 
   with_tool(() => expect_trouble("floors G 1 2 3 4\nswap 1 4\nbypass 3\n", report))
 }
+
+test "a misplaced known neighbor holds back the new boards on both sides of it" with scenarios {
+  report = """
+    Report 1, at tick 48
+    Floor  Board  State
+    4      #5     in service
+    3      #7     unassigned: its count contradicts what others remember
+    2      #2     out of service: remembers floor 1
+    1      #6     unassigned: its count contradicts what others remember
+    G      #1     in service
+    Contradiction: the floors that other boards remember leave none for board #6.
+    Misplaced: board #2 remembers floor 1, but the count puts it on 2.
+    Contradiction: the floors that other boards remember leave none for board #7.
+
+    """
+
+  with_tool(
+    () => expect_trouble("floors G 1 2 3 4\nunlisted M above G\nreplace 2\nbypass 3\n", report)
+  )
+}
+
+test "new boards take their floors once the misplaced known neighbor is wiped" with scenarios {
+  report = """
+    Report 1, at tick 48
+    Floor  Board  State
+    4      #5     in service
+    3      #7     unassigned: its count contradicts what others remember
+    2      #2     out of service: remembers floor 1
+    1      #6     unassigned: its count contradicts what others remember
+    G      #1     in service
+    Contradiction: the floors that other boards remember leave none for board #6.
+    Misplaced: board #2 remembers floor 1, but the count puts it on 2.
+    Contradiction: the floors that other boards remember leave none for board #7.
+
+    Report 2, at tick 96
+    Floor  Board  State
+    4      #5     in service
+    3      #7     in service
+    2      #2     in service
+    1      #6     in service
+    G      #1     in service
+    The loop is closed, and every floor is in service.
+
+    """
+
+  with_tool(() => {
+    result = run_command("", input: "floors G 1 2 3 4\nswap 1 2\nreplace 1 3\nreport\nwipe 2\n")
+    expect result == CommandResult { exit_code: 0, stdout: report }
+  })
+}
+
+test "a misplaced known neighbor holds back every new board in a short count too" with scenarios {
+  report = """
+    Report 1, at tick 54
+    Floor   Board  State
+    7       -      no board on the loop
+    6       #7     in service
+    5 or 6  #11    unassigned: its count contradicts what others remember
+    4       #5     in service
+    3 or 4  #12    out of service: remembers floor 1
+    2 or 3  #10    unassigned: its count contradicts what others remember
+    1 or 2  #9     unassigned: its count contradicts what others remember
+    G       #1     in service
+    Short count: 7 boards answered for a list of 8 floors.
+    Contradiction: the floors that other boards remember leave none for board #9.
+    Contradiction: the floors that other boards remember leave none for board #10.
+    Misplaced: board #12 remembers floor 1, but the count puts it on 3 or 4.
+    Contradiction: the floors that other boards remember leave none for board #11.
+
+    """
+
+  with_tool(
+    () => expect_trouble(
+      "floors G 1 2 3 4 5 6 7\nreplace 1 2 5\nspare 3 from 1\nbypass 7\n",
+      report,
+    )
+  )
+}
+
+test "a misplaced board that isn't a known neighbor only holds back the board on its floor"
+    with scenarios {
+  report = """
+    Report 1, at tick 51
+    Floor  Board  State
+    5      #8     in service
+    4      #5     in service
+    3      #7     unassigned: its count contradicts what others remember
+    2      #3     in service
+    1      #4     out of service: remembers floor 3
+    G      #1     in service
+    Misplaced: board #4 remembers floor 3, but the count puts it on 1.
+    Contradiction: the floors that other boards remember leave none for board #7.
+
+    """
+
+  with_tool(() => expect_trouble("floors G 1 2 3 4 5\nswap 1 3\nreplace 3 5\n", report))
+}

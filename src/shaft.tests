@@ -427,3 +427,18 @@ test "after any trouble, even combined faults, the controller has the true count
 
   _ = shaft.served_once_settled()
 }
+
+test "new boards wait until a misplaced known neighbor is wiped, replaced or put back" {
+  var shaft = Shaft.new(floors, 1)
+  shaft.swap(1, 2)
+  for place in [1, 3] { shaft.fit(place, none) }
+  expect shaft.served_once_settled() == "0---4"
+  expect shaft.memories() == [0, none, 1, none, 4]
+  match each("wipe", "replace", "put back") {
+    "wipe" => shaft.wipe(2)
+    "replace" => shaft.fit(2, none)
+    else => shaft.swap(1, 2)
+  }
+
+  expect shaft.served_once_settled() == "01234"
+}
