@@ -57,6 +57,13 @@ spec fn are_in_agreement(roll: Roll, known: [Size?]) -> Bool {
   }
 }
 
+// Whether the counts allow every known neighbor the floor that it remembers.
+spec fn are_all_counted(roll: Roll, known: [Size?]) -> Bool {
+  every at, memory in known {
+    if memory is some(floor) { is_counted(roll, at, floor) }
+  }
+}
+
 // Returns the floors that leave room for the boards counted below and above the one at `at`.
 pub fn Roll.counted_span(self, at: Size) -> Span {
   Span { low: at, high: @floor_count - (@memories.size - at) }
@@ -200,6 +207,11 @@ pub fn Roll.decide(self, at: Size) -> Verdict {
     not @memories.has(served) and every floor: Int {
       is_possible(self, @known_floors(), at, floor) == (floor == served)
     }
+  }
+
+  // None takes a floor from a count that rules out a known neighbor's, wherever that one is.
+  claim if @memories[at] is none and not are_all_counted(self, @known_floors()) {
+    result is :neighbors_conflict | :counts_conflict
   }
 
   // If it doesn't, there are too many boards, no free possibility, or several possibilities.

@@ -266,3 +266,33 @@ test "in every full count of five, swapped boards and spare copies cost no new b
     }
   }
 }
+
+test "whatever the others remember, a new board goes by the layouts that fit every known neighbor" {
+  board_count = each(1..=5)
+  gap: Size? = if board_count < 5 and each(false, true) {
+    Size(each(0..=board_count))
+  } else {
+    none
+  }
+
+  shafts = layouts(5, board_count)
+  for memories in all_memories(board_count) {
+    roll = Roll { floor_count: 5, memories, gap }
+    known = roll.known_floors()
+    possible = shafts.filter(layout => {
+      every at, memory in known { memory is none or memory == layout[at] }
+    })
+
+    for at, memory in memories {
+      if memory is not none { continue }
+      floors = Set.of(possible.map(layout => layout[at])).keys().sorted()
+      expected: Verdict = match floors {
+        [] => :neighbors_conflict
+        [floor] => if memories.has(floor) { :neighbors_conflict } else { :serves(floor) }
+        else => :ambiguous(between(floors[0], floors[floors.size - 1]))
+      }
+
+      expect roll.decide(at) == expected
+    }
+  }
+}
