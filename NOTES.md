@@ -13,11 +13,6 @@
   `replace *`, `unlisted M above G`, `cut above 3`, `noise 85` and `wait 5000`, with `--seed 2`, the board
   on M has learned floor 1 for good. Today one break doesn't hold up a new board. Waiting would close the
   gap, but no replacement would then work until the cable was mended.
-- **When every landing answers, should a misplaced board that's in order stop all new boards, or none?**
-  Today it stops only those that it leaves no room. After `floors G 1 2 3 4`, `swap 1 2` and `replace 1 3`,
-  the new board on 1 waits and the one on 3 serves. `unlisted M above G`, `replace 2` and `bypass 3` print
-  the same report, and there the board that learns 3 is on 2. Stopping all would guard against that, and
-  stopping none would let the board on 1 serve.
 
 ## Rules that must always hold
 1. A new board never guesses. It takes a floor only when the counts and its known neighbors leave
@@ -41,6 +36,11 @@
 10. Known neighbors count while the count is short, so one bypass doesn't stop every replacement.
 11. Two boards are called swapped without "possibly" only when the table gives each a single floor, and
     each remembers the other's.
+12. No new board takes a floor from a count that rules out a known neighbor's floor, whether the count is
+    full or short. Such a count leaves no floor for any new board, above that neighbor or below it, until
+    the neighbor is wiped, replaced or put back.
+13. When every landing answers, none is unlisted, and the only boards out of place are swapped pairs and
+    second-hand copies of boards that are at home, every new board takes its floor.
 
 Some faults together look exactly like a milder one, and can then give a board the wrong floor, or a
 wrong line in the report. Apart from the open questions above, it takes a bypassed, dead or unreachable
@@ -67,8 +67,9 @@ board, even one that only noise has cut off, and at the same time one of these:
 - The same goes for the last remembering board before an opening, in a short count, if its floor
   needs a bypass between it and the nearest board behind it that's in order. It may have been swapped
   with an unreachable board.
-- Any other board with a memory is a known neighbor, even one that's called misplaced. If it leaves a
-  new board no room, that's reported as a contradiction, even when every landing answers.
+- Any other board with a memory is a known neighbor, even one that's called misplaced.
+- A new board that's held back by what the others remember gets a "Contradiction" line, and its row has the
+  floors that the counts alone allow.
 - In a short count, two known neighbors may have more boards than floors between them. If the counts allow
   each its floor, both stop, as either may have been moved, and no new board takes a floor. So one moved
   board can stop every board from there to a missing landing.

@@ -70,6 +70,7 @@ made from that count.
 **Taking a floor**
 - A new board takes a floor just when the counts and the known neighbors leave exactly one, and no
   other board remembers it. If they leave several, it's told exactly which.
+- They leave none for any new board while a known neighbor remembers a floor that the counts rule out.
 - With more boards than floors, a new board is unassigned.
 - With as many boards as floors, a board is given the floor at its count or none, whatever any of them
   remembers. If the only boards out of place are swapped pairs and second-hand copies of boards that are
@@ -130,7 +131,8 @@ made from that count.
   Every case of four floors, with one or two unlisted landings, is tried.
 - That in a short count, one wrong memory misleads a board only if a shaft with none gives the same count.
   Every case of six floors on a closed loop is tried.
-- That a new board in a running shaft does come to take its floor among moved and second-hand ones.
+- That a new board in a running shaft does come to take its floor among moved and second-hand ones, and
+  once a misplaced known neighbor is wiped, replaced or put back.
 - All that's printed, but for the first word of a pair's line. Generated shafts compare each pair's line
   with the table. They also compare the swapped and misplaced boards, the stretch to inspect and the
   unreachable row with where the boards and the breaks really are.

@@ -43,8 +43,8 @@ spec fn leaves_room(neighbor: Size?, boards_up: Int, floor: Int) -> Bool {
   (boards_up < 0 or floor - from >= boards_up) and (boards_up > 0 or floor - from <= boards_up)
 }
 
-// Whether the known neighbors leave room for each other. One whose floor the counts rule out is
-// plainly the one at fault, so it casts no doubt on the rest.
+// Whether the known neighbors leave room for each other. One whose floor the counts rule out casts
+// no doubt on the rest, though it holds back every new board.
 spec fn are_in_agreement(roll: Roll, known: [Size?]) -> Bool {
   every upper in 0..known.size {
     every lower in 0..upper {
@@ -120,8 +120,21 @@ fn Roll.neighbors_agree(self, known: [Size?]) -> Bool {
   true
 }
 
+fn Roll.counts_allow_all(self, known: [Size?]) -> Bool {
+  claim result == are_all_counted(self, known)
+
+  for at, memory in known {
+    if memory is some(floor) and not @counted_span(at).has(floor) { return false }
+  }
+
+  true
+}
+
 fn Roll.decide_new(self, known: [Size?], at: Size) -> Verdict {
   if @memories.size > @floor_count { return :counts_conflict }
+
+  // It may be the count that's wrong and not the neighbor, and a learned floor is kept for good.
+  if not @counts_allow_all(known) { return :neighbors_conflict }
   span = @possible_span(known, at)
   if span.is_empty() or not @neighbors_agree(known) { return :neighbors_conflict }
   if span.low < span.high { return :ambiguous(span) }
@@ -214,16 +227,16 @@ pub fn Roll.decide(self, at: Size) -> Verdict {
     result is :neighbors_conflict | :counts_conflict
   }
 
-  // If it doesn't, there are too many boards, no free possibility, or several possibilities.
+  // Otherwise it only waits if there are too many boards, no free possibility, or several.
   claim (result is :counts_conflict) == (@memories[at] is none and @memories.size > @floor_count)
-  claim if result is :neighbors_conflict {
+  claim if result is :neighbors_conflict and are_all_counted(self, @known_floors()) {
     every floor: Size {
       not is_possible(self, @known_floors(), at, floor) or @memories.has(floor)
     }
   }
 
   // Several possibilities are never called a conflict, even if other boards remember them all.
-  claim if result is :neighbors_conflict {
+  claim if result is :neighbors_conflict and are_all_counted(self, @known_floors()) {
     every floor: Int {
       not is_possible(self, @known_floors(), at, floor)
         or not is_possible(self, @known_floors(), at, floor + 1)

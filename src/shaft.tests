@@ -329,17 +329,15 @@ test "a swapped board doesn't keep a new one from its floor" {
   expect shaft.served_once_settled() == "--2-4"
 }
 
-// Returns whether the notes let the board at `place` keep the new one at `new_place` from its
+// Returns whether the notes make the board at `place` a known neighbor though it's on the wrong
 // floor, when every landing answers.
-fn stands_in_the_way(memories: [Size?], place: Size, new_place: Size) -> Bool {
+fn is_misplaced_neighbor(memories: [Size?], place: Size) -> Bool {
   floor = memories[place] else return false
-  if floor == new_place { return true }
   is_shared = memories.count(memory => memory == floor) > 1
   is_swapped = memories[floor] == place
   is_in_order = memories[..place].count(memory => memory is not none)
     == memories.count(memory => memory is some(other) and other < floor)
-  leaves_no_room = if place < new_place { floor > place } else { floor < place }
-  leaves_no_room and is_in_order and not is_shared and not is_swapped
+  floor != place and is_in_order and not is_shared and not is_swapped
 }
 
 fn Shaft.memories(self) -> List<Size?> {
@@ -378,12 +376,17 @@ test "among moved and second-hand boards, a new one takes its floor unless anoth
     if memory is not none {
       expect after[place] == memory
     } else if after[place] is none {
-      expect any other in 0..floors { stands_in_the_way(after, other, place) }
+      expect after.has(place) or any other in 0..floors { is_misplaced_neighbor(after, other) }
     } else {
       expect after[place] == place and served[place] != '-'
       expect not before.has(place)
         or had_free_floor.has((place, shaft.board_at(place).identity.serial))
     }
+  }
+
+  // Only a flicker can have begun a count without the misplaced board in it.
+  if steps.all(((mix_up, _)) => mix_up is not :flicker) {
+    if any place in 0..floors { is_misplaced_neighbor(before, place) } { expect after == before }
   }
 }
 
