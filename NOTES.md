@@ -68,6 +68,8 @@ board, even one that only noise has cut off, and at the same time one of these:
   needs a bypass between it and the nearest board behind it that's in order. It may have been swapped
   with an unreachable board.
 - Any other board with a memory is a known neighbor, even one that's called misplaced.
+- Known neighbors are chosen afresh in each count. A floor that one new board learns can put a misplaced
+  board in order, which then holds back any that haven't yet learned theirs.
 - A new board that's held back by what the others remember gets a "Contradiction" line, and its row has the
   floors that the counts alone allow.
 - In a short count, two known neighbors may have more boards than floors between them. If the counts allow

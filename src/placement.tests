@@ -296,3 +296,10 @@ test "whatever the others remember, a new board goes by the layouts that fit eve
     }
   }
 }
+
+test "a floor that's learned can put a misplaced board in order, which then holds back the rest" {
+  // The 6 is on floor 4, and isn't a known neighbor until a board remembers 5.
+  expect verdicts(9, "0?276??7?")[1] == :serves(1)
+  expect verdicts(9, "0?276??7?")[5] == :serves(5)
+  expect verdicts(9, "0?2765?7?")[1] == :neighbors_conflict
+}
