@@ -1,25 +1,26 @@
 # Notes
 
 ## Open questions about the spec
-- **With too many boards, should every board stop serving?** Rule 3 can't always hold otherwise. After
-  `floors G 1 2`, `unlisted M below G` and `swap M G`, the board on M calls the car to G. Its count is
-  exactly that of `unlisted M above G`, where the same board is on G, and the ticket on swapped boards
-  has a case that keeps it in service there. A second-hand or moved board among new ones can look as
-  harmless, and the report then gives it that floor too, even as an end of the stretch to inspect.
-  Today a board stops if the count contradicts its floor, and otherwise serves. Stopping them all would
-  close the gap, but one unlisted landing would then stop the shaft.
-- **Should a new board wait until the loop is closed?** Rules 2 and 3 can't always hold otherwise, since
-  heavy noise can hide a landing, which an unlisted one then makes up for. After `floors G 1 2 3`,
-  `replace *`, `unlisted M above G`, `cut above 3`, `noise 85` and `wait 5000`, with `--seed 2`, the board
-  on M has learned floor 1 for good. Today one break doesn't hold up a new board. Waiting would close the
-  gap, but no replacement would then work until the cable was mended.
+None.
 
 ## Rules that must always hold
 1. A new board never guesses. It takes a floor only when the counts and its known neighbors leave
    exactly one, and then it does take it.
 2. When the counts contradict each other, a new board stays unassigned, and I'm told.
-3. A button never calls the car to the wrong floor, however noise, reboots and my repairs are timed,
-   apart from the combined faults below. Two boards in one count never serve the same floor.
+3. A button never calls the car to the wrong floor, however noise, reboots and my repairs are timed. Two
+   boards in one count never serve the same floor. The limits are faults that together look exactly like a
+   milder one, which no count can see through. They can give a wrong floor, or a wrong line in the report:
+   - An unlisted landing, with a moved or second-hand board, which rule 14 leaves in service. After
+     `floors G 1 2`, `unlisted M below G` and `swap M G`, the board on M calls the car to G, since its count
+     is exactly that of `unlisted M above G`.
+   - An unlisted landing that makes up for a bypassed, dead or unreachable board. Under rule 15, that
+     includes one that only heavy noise has cut off. After `floors G 1 2 3`, `replace *`,
+     `unlisted M above G`, `cut above 3`, `noise 85` and `wait 5000`, with `--seed 2`, the board on M has
+     learned floor 1 for good.
+   - A board that's missing in any of those ways, with a moved or second-hand one whose memory would be left
+     alone by putting the remembered floors in order. One swap of two remembering boards gives no wrong
+     floor, even if one is out of reach. But a second swap, a second-hand board, or taking out or wiping one
+     of the two can hide it.
 4. Swapped boards are named, and no board's memory changes unless it was blank or I wipe it. When every
    landing answers and none is unlisted, every two boards in each other's places are named as swapped,
    and exchanging a named pair puts both on the floors that they remember.
@@ -41,14 +42,9 @@
     the neighbor is wiped, replaced or put back.
 13. When every landing answers, none is unlisted, and the only boards out of place are swapped pairs and
     second-hand copies of boards that are at home, every new board takes its floor.
-
-Some faults together look exactly like a milder one, and can then give a board the wrong floor, or a
-wrong line in the report. Apart from the open questions above, it takes a bypassed, dead or unreachable
-board, even one that only noise has cut off, and at the same time one of these:
-- a board on an unlisted landing, which makes up the count
-- a board with a wrong memory that putting the remembered floors in order would leave alone, as with a
-  second-hand or moved board. One swap of two remembering boards gives no board a wrong floor, even if
-  one is out of reach, but a second swap or a second-hand board can hide it.
+14. With too many boards, a board whose floor the count doesn't contradict still serves. One unlisted
+    landing mustn't stop the shaft.
+15. A new board doesn't wait for the loop to be closed. One break mustn't hold up a replacement.
 
 ## Other rules that a user would notice
 - Where the table shows a single floor for each of two boards, they're called swapped exactly when each

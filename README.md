@@ -51,6 +51,18 @@ A scenario has one step on each line, and `#` starts a comment. Time passes only
 A shaft of 163 floors settles in a few seconds, and one of 400 in under a minute. Twelve floors still
 settle with 80% noise.
 
+## When a button can call the wrong floor
+It takes two of these three faults at the same time:
+- A landing that isn't in the floor list is wired into the loop.
+- A landing doesn't answer, because it's bypassed, its board is dead or it's between two breaks. Very heavy
+  noise can act as a break.
+- A board remembers a floor that it isn't on, because it was moved or is second-hand.
+
+Any one of them alone gives no wrong floor, and nor does a single break. Two together can look like a
+milder fault, or like none, so the report may show the wrong floor as in service. A new board that learns a
+wrong floor keeps it. Once every landing answers and none is unlisted, the report names each board with a
+wrong floor, and you can put it back or wipe it.
+
 ## How it works
 On every tick, each node tells each neighbor which nodes are behind it and what they remember
 (src/relay.stet). One break leaves everyone in reach, the other way round the loop. A count is believed
@@ -60,8 +72,7 @@ replacement together.
 Each board then decides for itself (src/board.stet, src/placement.stet). Its counts from the bottom and
 the top, and its distance from each board whose floor is known (src/neighbors.stet), all limit the floors
 that it can be on. The report is made from what the controller hears, and never from the simulator's
-knowledge. NOTES.md has the rules that the spec left open, and the combined faults that no board can see
-through.
+knowledge. NOTES.md has the rules that the spec left open.
 
 ## What's proved
 These hold for any one count, of any size. Those about the report suppose that each board's verdict was
@@ -95,7 +106,7 @@ made from that count.
 - If every floor answers and every board with a memory is at home, unlisted landings with new boards stop
   none of them.
 - This stops short of "never the wrong floor". A board that's moved among new ones, or onto the unlisted
-  landing, can leave no trace in the count. That's the first open question in NOTES.md.
+  landing, can leave no trace in the count. Rule 3 in NOTES.md names that limit.
 
 **What the controller concludes**
 - Two boards that the count puts on one floor each are paired as swapped just when each remembers the
@@ -118,6 +129,7 @@ made from that count.
 - It serves only the floor that it remembers, and only a wipe changes a floor that it has learned.
 
 ## What's only tested
+- That a wrong floor takes two faults in a running shaft. The proofs cover each fault alone, in one count.
 - That boards come to agree on a count or find that they're cut off, and that the count is true, with every
   break inside the opening. Generated runs of noise, reboots, breaks and repairs compare each board with
   its real floor on every tick, and check that a repaired shaft recovers. Once any mix of faults has

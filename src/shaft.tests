@@ -310,7 +310,7 @@ test "a new board learns no floor from known neighbors that contradict each othe
   expect shaft.served_once_settled() == "012345"
 }
 
-// NOTES.md has this as an open question.
+// Rule 3 in NOTES.md names this limit.
 test "a board that changes places with an unlisted neighbor can't be told from one that didn't" {
   var unmixed = Shaft.new(3, 1), mixed = Shaft.new(3, 1)
   unmixed.splice(1)
