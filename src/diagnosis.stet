@@ -300,8 +300,8 @@ pub proof fn a_sure_swap_is_real(census: Census, actual: [Int], lower: Size, upp
       and upper_home == actual[lower]
   }
 
-  whereabouts_are_true(census, actual, lower)
-  whereabouts_are_true(census, actual, upper)
+  whereabouts_are_true(census, actual, lower)  // Each board's single floor is its true one.
+  whereabouts_are_true(census, actual, upper)  // The same goes for the other.
 }
 
 // A board in a pair, sure or not, is never a known neighbor, however long or short the count is.

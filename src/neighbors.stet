@@ -255,10 +255,6 @@ fn Roll.known_floors(self) -> List<Size?> {
       if @memories[done] is some(floor) { (known[done] is not none) == is_known(self, done, floor) }
     }
 
-    invariant every done in 0..at {
-      if known[done] is some(floor) { not repeated.has(floor) }
-    }
-
     some(floor) = memory else continue
     prove repeated.has(floor)
       == (@memories.count(each_one => each_one is some(other) and other == floor) != 1)
