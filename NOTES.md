@@ -1,7 +1,12 @@
 # Notes
 
 ## Open questions about the spec
-None.
+The ticket on skipped floors leaves two things open. This is what the program does for now.
+- How should a row of three or more floors show one that's skipped between them? It names just its two ends,
+  as in "one of 1 to 4" with 2 skipped. The skipped floor isn't one of them, and has its own row.
+- Can a board that remembers a skipped floor be the "nearest board behind it that's in order", from which one
+  beside an opening is measured? It isn't, since that floor says nothing about its place. It does count as
+  the last remembering board before an opening.
 
 ## Rules that must always hold
 1. A new board never guesses. It takes a floor only when the counts and its known neighbors leave
@@ -21,13 +26,17 @@ None.
      alone by putting the remembered floors in order. One swap of two remembering boards gives no wrong
      floor, even if one is out of reach. But a second swap, a second-hand board, or taking out or wiping one
      of the two can hide it.
+
+   A board that answers from a skipped floor is on an unlisted landing, here and in every other rule. So
+   after `floors G 1 2 3`, `bypass 1`, `replace 2` and `skip 2`, the new board learns floor 1.
 4. Swapped boards are named, and no board's memory changes unless it was blank or I wipe it. When every
    landing answers and none is unlisted, every two boards in each other's places are named as swapped,
    and exchanging a named pair puts both on the floors that they remember.
 5. Every break is inside the stretch of cable that I'm sent to inspect.
 6. Boards between two breaks are called unreachable, and never working or faulty.
 7. The elevator's controller starts the counts. It sits in the loop, between the return cable and the
-   lowest landing. It supplies the floor list, and the report says only what it can hear. It assigns no
+   lowest landing. It supplies the floor list and the floors that I skip, which outlast its reboots. Boards
+   hear of them only over the cables, and the report says only what the controller can hear. It assigns no
    floors: each board decides for itself.
 8. A short count is doubt, and only too many boards are a contradiction. A landing may be bypassed, with
    its cables joined and no board, and no board can see that. So a count means "at least this many
@@ -45,6 +54,12 @@ None.
 14. With too many boards, a board whose floor the count doesn't contradict still serves. One unlisted
     landing mustn't stop the shaft.
 15. A new board doesn't wait for the loop to be closed. One break mustn't hold up a replacement.
+16. Boards are judged as if the list didn't have the skipped floors, so a skipped floor is never a missing
+    landing. No board serves or learns a floor that's skipped in its count.
+17. No new board takes a floor from a count in which a board remembers a skipped one. Like the count in
+    rule 12, it leaves no floor for any new board.
+18. In a count where exactly the skipped floors don't answer, and no landing is unlisted, no board serves a
+    wrong floor, whatever the boards remember, and every board at home serves.
 
 ## Other rules that a user would notice
 - Where the table shows a single floor for each of two boards, they're called swapped exactly when each
@@ -63,6 +78,9 @@ None.
 - The same goes for the last remembering board before an opening, in a short count, if its floor
   needs a bypass between it and the nearest board behind it that's in order. It may have been swapped
   with an unreachable board.
+- A board that remembers a skipped floor keeps its memory, serves nothing and is never a known neighbor. It
+  still takes part when the remembered floors are put in order. Unless it's in a pair, it gets a "Skipped
+  floor" line. No row allows its floor, so it's only ever paired with a board whose row is `?`.
 - Any other board with a memory is a known neighbor, even one that's called misplaced.
 - Known neighbors are chosen afresh in each count. A floor that one new board learns can put a misplaced
   board in order, which then holds back any that haven't yet learned theirs.
@@ -78,6 +96,12 @@ None.
 - A dead board looks like a break on each side of it, so it's reported as unreachable.
 - Where the boards beside an opening are in doubt, the unreachable floors are all those that may be, even
   if there's only one break. They never include a floor that's in service.
+- The unreachable floors are found on the whole list, since a skipped floor may hold a dead board.
+- Each skipped floor that isn't among them has a row, just below the lowest row that starts at a higher
+  floor, or else at the top. A `?` or a break starts at no floor.
+- A count is short or contradictory by the floors that aren't skipped, and its line says how many are.
+- `skip` and `unskip` restart the controller, even if they change nothing. Naming no floor, naming one that
+  isn't in the floor list, or leaving every floor skipped is a wrong scenario.
 - A cable that delivers no sound frame for 32 ticks counts as broken, even if noise is the cause.
 - A report gives up on a count that hasn't settled in 40 × (landings + 32) ticks.
 - The first boards are numbered from #1 at the bottom, and each one that's fitted gets the next number.
