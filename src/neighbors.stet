@@ -110,30 +110,36 @@ spec fn are_new(memories: [Size?], low: Int, high: Int) -> Bool {
   }
 }
 
-// Whether none of them has a memory that sorting would leave alone.
-spec fn none_in_order(memories: [Size?], low: Int, high: Int) -> Bool {
-  every at, memory in memories {
-    if low <= at < high and memory is some(floor) { not sorts_to(memories, at, floor) }
+// Whether the board at `at` remembers a floor that sorting would leave alone, and that has a rank
+// of its own to measure from.
+spec fn is_unmoved(roll: Roll, at: Int, floor: Int) -> Bool {
+  sorts_to(roll.memories, at, floor) and not roll.skips.has(floor)
+}
+
+// Whether none of the boards from `low` up to `high` does.
+spec fn none_in_order(roll: Roll, low: Int, high: Int) -> Bool {
+  every at, memory in roll.memories {
+    if low <= at < high and memory is some(floor) { not is_unmoved(roll, at, floor) }
   }
 }
 
-// Whether this floor is too high for the board at `at` unless a landing is missing between it and
+// Whether this rank is too high for the board at `at` unless a landing is missing between it and
 // the next board down that's in order, or the bottom of the shaft. The memory of a board that's out
 // of order says nothing about its place.
-spec fn needs_bypass_below(roll: Roll, at: Int, floor: Int) -> Bool {
-  (floor > at or not none_in_order(roll.memories, 0, at)) and every other, memory in roll.memories {
-    if other < at and memory is some(behind) and sorts_to(roll.memories, other, behind) {
-      if none_in_order(roll.memories, other + 1, at) { floor - behind > at - other }
+spec fn needs_bypass_below(roll: Roll, at: Int, rank: Int) -> Bool {
+  (rank > at or not none_in_order(roll, 0, at)) and every other, memory in roll.memories {
+    if other < at and memory is some(behind) and is_unmoved(roll, other, behind) {
+      if none_in_order(roll, other + 1, at) { rank - roll.skips.rank(behind) > at - other }
     }
   }
 }
 
-spec fn needs_bypass_above(roll: Roll, at: Int, floor: Int) -> Bool {
-  (roll.floor_count - floor > roll.memories.size - at
-      or not none_in_order(roll.memories, at + 1, roll.memories.size))
+spec fn needs_bypass_above(roll: Roll, at: Int, rank: Int) -> Bool {
+  (roll.rank_count() - rank > roll.memories.size - at
+      or not none_in_order(roll, at + 1, roll.memories.size))
     and every other, memory in roll.memories {
-      if other > at and memory is some(behind) and sorts_to(roll.memories, other, behind) {
-        if none_in_order(roll.memories, at + 1, other) { behind - floor > other - at }
+      if other > at and memory is some(behind) and is_unmoved(roll, other, behind) {
+        if none_in_order(roll, at + 1, other) { roll.skips.rank(behind) - rank > other - at }
       }
     }
 }
@@ -141,31 +147,31 @@ spec fn needs_bypass_above(roll: Roll, at: Int, floor: Int) -> Bool {
 // Whether the board at `at` may have changed places with an unreachable one. Such a board is the
 // last with a memory before the opening, and it remembers a floor farther on than the boards behind
 // it account for. A bypass just behind it looks the same.
-spec fn is_suspect(roll: Roll, at: Int, floor: Int) -> Bool {
+spec fn is_suspect(roll: Roll, at: Int, floor: Size) -> Bool {
   gap = roll.gap else return false
-  roll.memories.size < roll.floor_count
+  rank = roll.skips.rank(floor)
+  roll.memories.size < roll.rank_count()
     and if at < gap {
-      are_new(roll.memories, at + 1, gap) and needs_bypass_below(roll, at, floor)
+      are_new(roll.memories, at + 1, gap) and needs_bypass_below(roll, at, rank)
     } else {
-      are_new(roll.memories, gap, at) and needs_bypass_above(roll, at, floor)
+      are_new(roll.memories, gap, at) and needs_bypass_above(roll, at, rank)
     }
 }
 
-// Returns the memories that sorting would leave alone.
+// Returns the memories that sorting would leave alone, apart from those of skipped floors.
 fn Roll.unmoved_floors(self) -> List<Size?> {
-  claim are_unmoved(result, @memories)
+  claim are_unmoved(result, self)
 
   in_order = @in_order()
-  List.filled_by(@memories.size, at => if in_order[at] == @memories[at] {
-    @memories[at]
-  } else {
-    none
+  List.filled_by(@memories.size, at => {
+    floor = try @memories[at]
+    if in_order[at] == floor and not @skips.has(floor) { floor } else { none }
   })
 }
 
-spec fn are_unmoved(unmoved: [Size?], memories: [Size?]) -> Bool {
-  unmoved.size == memories.size and every at, memory in memories {
-    if memory is some(floor) and sorts_to(memories, at, floor) {
+spec fn are_unmoved(unmoved: [Size?], roll: Roll) -> Bool {
+  unmoved.size == roll.memories.size and every at, memory in roll.memories {
+    if memory is some(floor) and is_unmoved(roll, at, floor) {
       unmoved[at] == memory
     } else {
       unmoved[at] is none
@@ -175,29 +181,30 @@ spec fn are_unmoved(unmoved: [Size?], memories: [Size?]) -> Bool {
 
 fn Roll.is_suspect_at_gap(self, unmoved: [Size?], at: Size, floor: Size) -> Bool {
   require at < @memories.size
-  proved require are_unmoved(unmoved, @memories)
+  proved require are_unmoved(unmoved, self)
   claim result == is_suspect(self, at, floor)
 
   gap = @gap else return false
-  if @memories.size >= @floor_count { return false }
+  if @memories.size >= @rank_count() { return false }
 
+  rank = @skips.rank(floor)
   if at < gap {
     if @memories[at + 1..min(gap, @memories.size)].any(memory => memory is not none) {
       return false
     }
 
     for other in reverse 0..at {
-      if unmoved[other] is some(behind) { return floor - behind > at - other }
+      if unmoved[other] is some(behind) { return rank - @skips.rank(behind) > at - other }
     }
 
-    floor > at
+    rank > at
   } else {
     if @memories[gap..at].any(memory => memory is not none) { return false }
     for other in at + 1..@memories.size {
-      if unmoved[other] is some(behind) { return behind - floor > other - at }
+      if unmoved[other] is some(behind) { return @skips.rank(behind) - rank > other - at }
     }
 
-    @floor_count - floor > @memories.size - at
+    @rank_count() - rank > @memories.size - at
   }
 }
 
@@ -205,29 +212,34 @@ fn Roll.is_suspect_at_gap(self, unmoved: [Size?], at: Size, floor: Size) -> Bool
 // places.
 fn Roll.has_changed_places(self, at: Size) -> Bool {
   floor = @memories[at] else return false
-  @memories.size == @floor_count
-    and floor != at
-    and @memories.get(floor) is some(other)
-    and other == at
+  rank = @skips.rank(floor)
+  @memories.size == @rank_count()
+    and rank != at
+    and @memories.get(rank) is some(some(other))
+    and not @skips.has(other)
+    and @skips.rank(other) == at
 }
 
 // Whether the board at `at` is a known neighbor, if it remembers this floor. Swaps only move the
 // remembered floors about, so a board that sorting would leave alone is at home, unless a
 // second-hand or new one has shifted the order. Of two that remember one floor, neither is known.
-pub spec fn is_known(roll: Roll, at: Int, floor: Int) -> Bool {
+pub spec fn is_known(roll: Roll, at: Int, floor: Size) -> Bool {
   sorts_to(roll.memories, at, floor)
+    and not roll.skips.has(floor)
     and roll.memories.count(memory => memory is some(other) and other == floor) == 1
     and not is_suspect(roll, at, floor)
     and not is_exchanged(roll, at, floor)
 }
 
-// Whether every landing answered, and the board on this floor remembers the one at `at`.
-spec fn is_exchanged(roll: Roll, at: Int, floor: Int) -> Bool {
-  roll.memories.size == roll.floor_count
-    and floor != at
-    and 0 <= floor < roll.memories.size
-    and roll.memories[floor] is some(other)
-    and other == at
+// Whether the count is full, and the board on this floor remembers the one at `at`.
+spec fn is_exchanged(roll: Roll, at: Int, floor: Size) -> Bool {
+  rank = roll.skips.rank(floor)
+  roll.memories.size == roll.rank_count()
+    and rank != at
+    and 0 <= rank < roll.memories.size
+    and roll.memories[rank] is some(other)
+    and not roll.skips.has(other)
+    and roll.skips.rank(other) == at
 }
 
 proof fn sorts_to_one_floor(memories: [Size?], at: Int, first: Int, second: Int) {
@@ -266,6 +278,10 @@ fn Roll.known_floors(self) -> List<Size?> {
   }
 
   known
+}
+
+fn Roll.known_ranks(self) -> List<Size?> {
+  @known_floors().map(memory => memory.map(floor => @skips.rank(floor)))
 }
 
 pub proof fn a_known_board_is_alone_and_in_order(roll: Roll, at: Size, floor: Size) {

@@ -1,13 +1,25 @@
 // The rule by which a board works out its floor. Floors are positions in the building's floor list,
-// from 0 at the bottom.
+// from 0 at the bottom. A board is judged as if the list didn't have the skipped floors, so the
+// rule counts in ranks, which leave those out. Memories and verdicts hold floors.
 part neighbors
+
+import ./skips { Skips }
 
 // The boards that answered one count, from the bottom up, with the floor that each remembers. A
 // landing that's bypassed or out of reach isn't in it, so there may be fewer boards than floors.
 // If the loop is open, `gap` says how many of them are below the opening.
-pub data Roll { floor_count: Size, memories: List<Size?>, gap: Size? = none }
+pub data Roll {
+  floor_count: Size,
+  memories: List<Size?>,
+  gap: Size? = none,
+  skips: Skips = Skips {},
+}
 
-// The floors from low to high. There are none if low is above high.
+// Returns how many floors aren't skipped, which is how many boards a full count has.
+pub fn Roll.rank_count(self) -> Size { @skips.rank(@floor_count) }
+
+// The floors or ranks from low to high. There are none if low is above high. A board's span never
+// ends at a skipped floor, and the board can't be on one that's inside it.
 pub data Span { low: Int, high: Int }
 
 pub fn Span.has(self, floor: Int) -> Bool { @low <= floor <= @high }
@@ -21,26 +33,26 @@ pub type Verdict =
   | neighbors_conflict  // It's new, and what the others remember leaves it no floor.
   | disputed(Span)      // It remembers a floor that can't be confirmed, and is within this span.
 
-// Whether the board at `at` could be on this floor. No floor is possible while the known neighbors
-// contradict each other.
-spec fn is_possible(roll: Roll, known: [Size?], at: Int, floor: Int) -> Bool {
-  has_room(roll, known, at, floor) and are_in_agreement(roll, known)
+// Whether the board at `at` could be on the floor with this rank. `known` has the ranks of the
+// known neighbors, and no floor is possible while they contradict each other.
+spec fn is_possible(roll: Roll, known: [Size?], at: Int, rank: Int) -> Bool {
+  has_room(roll, known, at, rank) and are_in_agreement(roll, known)
 }
 
 // The boards below the one at `at` and above it need a floor each.
-spec fn is_counted(roll: Roll, at: Int, floor: Int) -> Bool {
-  floor >= at and roll.floor_count - 1 - floor >= roll.memories.size - 1 - at
+spec fn is_counted(roll: Roll, at: Int, rank: Int) -> Bool {
+  rank >= at and roll.rank_count() - 1 - rank >= roll.memories.size - 1 - at
 }
 
 // So do the ones between it and any board whose floor is known.
-spec fn has_room(roll: Roll, known: [Size?], at: Int, floor: Int) -> Bool {
-  is_counted(roll, at, floor)
-    and every other in 0..known.size { leaves_room(known[other], at - other, floor) }
+spec fn has_room(roll: Roll, known: [Size?], at: Int, rank: Int) -> Bool {
+  is_counted(roll, at, rank)
+    and every other in 0..known.size { leaves_room(known[other], at - other, rank) }
 }
 
-spec fn leaves_room(neighbor: Size?, boards_up: Int, floor: Int) -> Bool {
+spec fn leaves_room(neighbor: Size?, boards_up: Int, rank: Int) -> Bool {
   some(from) = neighbor else return true
-  (boards_up < 0 or floor - from >= boards_up) and (boards_up > 0 or floor - from <= boards_up)
+  (boards_up < 0 or rank - from >= boards_up) and (boards_up > 0 or rank - from <= boards_up)
 }
 
 // Whether the known neighbors leave room for each other. One whose floor the counts rule out casts
@@ -59,37 +71,45 @@ spec fn are_in_agreement(roll: Roll, known: [Size?]) -> Bool {
 
 // Whether the counts allow every known neighbor the floor that it remembers.
 spec fn are_all_counted(roll: Roll, known: [Size?]) -> Bool {
-  every at, memory in known {
-    if memory is some(floor) { is_counted(roll, at, floor) }
+  every at, neighbor in known {
+    if neighbor is some(rank) { is_counted(roll, at, rank) }
   }
 }
 
-// Returns the floors that leave room for the boards counted below and above the one at `at`.
-pub fn Roll.counted_span(self, at: Size) -> Span {
-  Span { low: at, high: @floor_count - (@memories.size - at) }
+// Returns the ranks that leave room for the boards counted below and above the one at `at`.
+fn Roll.counted_ranks(self, at: Size) -> Span {
+  Span { low: at, high: @rank_count() - (@memories.size - at) }
+}
+
+// Returns the floors that have those ranks.
+pub fn Roll.counted_span(self, at: Size) -> Span { @floors_at(@counted_ranks(at)) }
+
+fn Roll.floors_at(self, ranks: Span) -> Span {
+  if ranks.is_empty() { return ranks }
+  Span { low: @skips.floor_at(Size(ranks.low)), high: @skips.floor_at(Size(ranks.high)) }
 }
 
 // Narrows the counted span, to leave room for the boards between this one and each known neighbor.
-fn Roll.possible_span(self, known: [Size?], at: Size) -> Span {
-  claim every floor: Int {
-    (result.low <= floor <= result.high) == has_room(self, known, at, floor)
+fn Roll.possible_ranks(self, known: [Size?], at: Size) -> Span {
+  claim every rank: Int {
+    (result.low <= rank <= result.high) == has_room(self, known, at, rank)
   }
 
-  claim result.low >= at and result.high <= @floor_count - (@memories.size - at)
-  claim every other, memory in known {
-    if other == at and memory is some(floor) { result.high <= floor <= result.low }
+  claim result.low >= at and result.high <= @rank_count() - (@memories.size - at)
+  claim every other, neighbor in known {
+    if other == at and neighbor is some(rank) { result.high <= rank <= result.low }
   }
 
-  var span = @counted_span(at)
-  for other, memory in known {
-    // The span has just the floors that the neighbors so far leave possible.
-    invariant every floor: Int {
-      (span.low <= floor <= span.high) == has_room(self, known[..other], at, floor)
+  var span = @counted_ranks(at)
+  for other, neighbor in known {
+    // The span has just the ranks that the neighbors so far leave possible.
+    invariant every rank: Int {
+      (span.low <= rank <= span.high) == has_room(self, known[..other], at, rank)
     }
 
-    some(floor) = memory else continue
-    if other <= at { span.low = max(span.low, floor + (at - other)) }
-    if other >= at { span.high = min(span.high, floor - (other - at)) }
+    some(rank) = neighbor else continue
+    if other <= at { span.low = max(span.low, rank + (at - other)) }
+    if other >= at { span.high = min(span.high, rank - (other - at)) }
   }
 
   span
@@ -100,7 +120,7 @@ fn Roll.neighbors_agree(self, known: [Size?]) -> Bool {
   claim result == are_in_agreement(self, known)
 
   var missing = 0
-  for at, memory in known {
+  for at, neighbor in known {
     // The boards so far agree, and `missing` is the most that any of them needs below it.
     invariant are_in_agreement(self, known[..at])
     invariant every lower in 0..at {
@@ -111,10 +131,10 @@ fn Roll.neighbors_agree(self, known: [Size?]) -> Bool {
       known[lower] is some(low) and is_counted(self, lower, low) and low - lower == missing
     }
 
-    some(floor) = memory else continue
-    if not @counted_span(at).has(floor) { continue }
-    if floor - at < missing { return false }
-    missing = floor - at
+    some(rank) = neighbor else continue
+    if not @counted_ranks(at).has(rank) { continue }
+    if rank - at < missing { return false }
+    missing = rank - at
   }
 
   true
@@ -123,87 +143,96 @@ fn Roll.neighbors_agree(self, known: [Size?]) -> Bool {
 fn Roll.counts_allow_all(self, known: [Size?]) -> Bool {
   claim result == are_all_counted(self, known)
 
-  for at, memory in known {
-    if memory is some(floor) and not @counted_span(at).has(floor) { return false }
+  for at, neighbor in known {
+    if neighbor is some(rank) and not @counted_ranks(at).has(rank) { return false }
   }
 
   true
 }
 
+fn Roll.has_skipped_memory(self) -> Bool {
+  @memories.any(memory => memory is some(floor) and @skips.has(floor))
+}
+
 fn Roll.decide_new(self, known: [Size?], at: Size) -> Verdict {
-  if @memories.size > @floor_count { return :counts_conflict }
+  if @memories.size > @rank_count() { return :counts_conflict }
 
   // It may be the count that's wrong and not the neighbor, and a learned floor is kept for good.
   if not @counts_allow_all(known) { return :neighbors_conflict }
-  span = @possible_span(known, at)
-  if span.is_empty() or not @neighbors_agree(known) { return :neighbors_conflict }
-  if span.low < span.high { return :ambiguous(span) }
+
+  // Likewise, the wrong floor may have been skipped.
+  if @has_skipped_memory() { return :neighbors_conflict }
+  ranks = @possible_ranks(known, at)
+  if ranks.is_empty() or not @neighbors_agree(known) { return :neighbors_conflict }
+  if ranks.low < ranks.high { return :ambiguous(@floors_at(ranks)) }
 
   // A board that's out of order may still be the one that belongs there.
-  floor = Size(span.low)
+  floor = @skips.floor_at(Size(ranks.low))
   if @memories.has(floor) { :neighbors_conflict } else { :serves(floor) }
 }
 
-// With too many boards, returns whether the one at `at` leaves a board for every floor below this
-// one, and for every floor above it.
-fn Roll.leaves_enough(self, at: Size, floor: Size) -> Bool {
-  floor <= at and @floor_count - floor <= @memories.size - at
+// With too many boards, returns whether the one at `at` leaves a board for every rank below this
+// one, and for every rank above it.
+fn Roll.leaves_enough(self, at: Size, rank: Size) -> Bool {
+  rank <= at and @rank_count() - rank <= @memories.size - at
 }
 
 // With too many boards, returns whether unlisted landings alone could explain why the one at `at`
-// is on this floor. If two known boards have too few between them, either may have been moved.
-fn Roll.fits_long_count(self, known: [Size?], at: Size, floor: Size) -> Bool {
+// has this rank. If two known boards have too few between them, either may have been moved.
+fn Roll.fits_long_count(self, known: [Size?], at: Size, rank: Size) -> Bool {
   claim result
-    == (floor < @floor_count and @leaves_enough(at, floor) and every other, memory in known {
-      if memory is some(other_floor) and @leaves_enough(other, other_floor) {
-        (floor - other_floor).abs() <= (at - other).abs()
+    == (rank < @rank_count() and @leaves_enough(at, rank) and every other, neighbor in known {
+      if neighbor is some(other_rank) and @leaves_enough(other, other_rank) {
+        (rank - other_rank).abs() <= (at - other).abs()
       }
     })
 
-  if floor >= @floor_count or not @leaves_enough(at, floor) { return false }
-  for other, memory in known {
-    some(other_floor) = memory else continue
-    has_too_few_between = (floor - other_floor).abs() > (at - other).abs()
-    if has_too_few_between and @leaves_enough(other, other_floor) { return false }
+  if rank >= @rank_count() or not @leaves_enough(at, rank) { return false }
+  for other, neighbor in known {
+    some(other_rank) = neighbor else continue
+    has_too_few_between = (rank - other_rank).abs() > (at - other).abs()
+    if has_too_few_between and @leaves_enough(other, other_rank) { return false }
   }
 
   true
 }
 
 // With no more boards than floors, returns whether missing landings alone could explain why the one
-// at `at` is on this floor. If two known boards have too many between them, either may have been
+// at `at` has this rank. If two known boards have too many between them, either may have been
 // moved.
-fn Roll.fits_short_count(self, known: [Size?], at: Size, floor: Size) -> Bool {
+fn Roll.fits_short_count(self, known: [Size?], at: Size, rank: Size) -> Bool {
   claim result
-    == (is_counted(self, at, floor) and every other, memory in known {
-      if memory is some(other_floor) and is_counted(self, other, other_floor) {
-        leaves_room(memory, at - other, floor)
+    == (is_counted(self, at, rank) and every other, neighbor in known {
+      if neighbor is some(other_rank) and is_counted(self, other, other_rank) {
+        leaves_room(neighbor, at - other, rank)
       }
     })
 
-  if not @counted_span(at).has(floor) { return false }
-  for other, memory in known {
-    some(other_floor) = memory else continue
-    if not @counted_span(other).has(other_floor) { continue }
-    if other <= at and floor - other_floor < at - other { return false }
-    if other >= at and other_floor - floor < other - at { return false }
+  if not @counted_ranks(at).has(rank) { return false }
+  for other, neighbor in known {
+    some(other_rank) = neighbor else continue
+    if not @counted_ranks(other).has(other_rank) { continue }
+    if other <= at and rank - other_rank < at - other { return false }
+    if other >= at and other_rank - rank < other - at { return false }
   }
 
   true
 }
 
 fn Roll.decide_remembering(self, known: [Size?], at: Size, floor: Size) -> Verdict {
-  counted = @counted_span(at)
-  possible = @possible_span(known, at)
+  rank = @skips.rank(floor)
+  counted = @counted_ranks(at)
+  possible = @possible_ranks(known, at)
 
   // One extra board doesn't stop the whole shaft, though the counts contradict each other.
   fits_counts = if counted.is_empty() {
-    @fits_long_count(known, at, floor)
+    @fits_long_count(known, at, rank)
   } else {
-    @fits_short_count(known, at, floor)
+    @fits_short_count(known, at, rank)
   }
 
-  span = if possible.is_empty() or not @neighbors_agree(known) { counted } else { possible }
+  ranks = if possible.is_empty() or not @neighbors_agree(known) { counted } else { possible }
+  span = @floors_at(ranks)
   if (known[at] is not none and fits_counts) or span.is_only(floor) {
     :serves(floor)
   } else {
@@ -218,34 +247,34 @@ pub fn Roll.decide(self, at: Size) -> Verdict {
   // A new board takes a floor only if it's the one possibility, and nobody else remembers it.
   claim if @memories[at] is none and result is :serves(served) {
     not @memories.has(served) and every floor: Int {
-      is_possible(self, @known_floors(), at, floor) == (floor == served)
+      is_possible(self, @known_ranks(), at, floor) == (floor == served)
     }
   }
 
   // None takes a floor from a count that rules out a known neighbor's, wherever that one is.
-  claim if @memories[at] is none and not are_all_counted(self, @known_floors()) {
+  claim if @memories[at] is none and not are_all_counted(self, @known_ranks()) {
     result is :neighbors_conflict | :counts_conflict
   }
 
   // Otherwise it only waits if there are too many boards, no free possibility, or several.
   claim (result is :counts_conflict) == (@memories[at] is none and @memories.size > @floor_count)
-  claim if result is :neighbors_conflict and are_all_counted(self, @known_floors()) {
+  claim if result is :neighbors_conflict and are_all_counted(self, @known_ranks()) {
     every floor: Size {
-      not is_possible(self, @known_floors(), at, floor) or @memories.has(floor)
+      not is_possible(self, @known_ranks(), at, floor) or @memories.has(floor)
     }
   }
 
   // Several possibilities are never called a conflict, even if other boards remember them all.
-  claim if result is :neighbors_conflict and are_all_counted(self, @known_floors()) {
+  claim if result is :neighbors_conflict and are_all_counted(self, @known_ranks()) {
     every floor: Int {
-      not is_possible(self, @known_floors(), at, floor)
-        or not is_possible(self, @known_floors(), at, floor + 1)
+      not is_possible(self, @known_ranks(), at, floor)
+        or not is_possible(self, @known_ranks(), at, floor + 1)
     }
   }
 
   claim if result is :ambiguous(span) {
     span.low < span.high and every floor: Int {
-      (span.low <= floor <= span.high) == is_possible(self, @known_floors(), at, floor)
+      (span.low <= floor <= span.high) == is_possible(self, @known_ranks(), at, floor)
     }
   }
 
@@ -265,13 +294,13 @@ pub fn Roll.decide(self, at: Size) -> Verdict {
 
   claim if @memories.size > @floor_count and @memories[at] is some(floor) {
     (result is :serves(_))
-      == (@known_floors()[at] == floor and @fits_long_count(@known_floors(), at, floor))
+      == (@known_ranks()[at] == floor and @fits_long_count(@known_ranks(), at, floor))
   }
 
   // One that isn't a known neighbor is placed by the counts and by those that are.
   claim if @memories[at] is some(floor) and not is_known(self, at, floor) {
     every other: Int {
-      if is_possible(self, @known_floors(), at, other) {
+      if is_possible(self, @known_ranks(), at, other) {
         if result is :disputed(span) { span.has(other) } else { other == floor }
       }
     }
@@ -279,14 +308,14 @@ pub fn Roll.decide(self, at: Size) -> Verdict {
 
   // A known neighbor serves its floor whenever the counts and the others allow it.
   claim if @memories[at] is some(floor) and is_known(self, at, floor) {
-    if @fits_short_count(@known_floors(), at, floor) {
+    if @fits_short_count(@known_ranks(), at, floor) {
       result == :serves(floor)
     } else {
       result is :serves(_) or result == :disputed(@counted_span(at))
     }
   }
 
-  known = @known_floors()
+  known = @known_ranks()
   match @memories[at] {
     some(floor) => @decide_remembering(known, at, floor)
     none => @decide_new(known, at)
@@ -335,7 +364,7 @@ pub proof fn no_floor_is_served_twice(roll: Roll, lower: Size, upper: Size) {
   claim if roll.decide(lower) is :serves(floor) { roll.decide(upper) != :serves(floor) }
 
   if roll.decide(lower) is :serves(floor) and roll.decide(upper) == :serves(floor) {
-    spec known = roll.known_floors()
+    spec known = roll.known_ranks()
     prove if is_possible(roll, known, lower, floor) and is_possible(roll, known, upper, floor) {
       is_possible(roll, known, lower, floor - 1) or is_possible(roll, known, upper, floor + 1)
     }
@@ -361,7 +390,7 @@ pub proof fn served_floors_leave_room(roll: Roll, lower: Size, upper: Size) {
   if roll.memories.size < roll.floor_count
       and roll.decide(lower) is :serves(low)
       and roll.decide(upper) is :serves(high) {
-    spec known = roll.known_floors()
+    spec known = roll.known_ranks()
     grounds_for_serving(roll, lower, low)
     grounds_for_serving(roll, upper, high)
     if known[lower] is none and known[upper] is none {
@@ -374,11 +403,11 @@ pub proof fn served_floors_leave_room(roll: Roll, lower: Size, upper: Size) {
 // it has just one possibility.
 proof fn grounds_for_serving(roll: Roll, at: Size, floor: Size) {
   require at < roll.memories.size < roll.floor_count, roll.decide(at) == :serves(floor)
-  claim if roll.known_floors()[at] is some(remembered) {
-    remembered == floor and roll.fits_short_count(roll.known_floors(), at, floor)
+  claim if roll.known_ranks()[at] is some(remembered) {
+    remembered == floor and roll.fits_short_count(roll.known_ranks(), at, floor)
   } else {
     every other: Int {
-      is_possible(roll, roll.known_floors(), at, other) == (other == floor)
+      is_possible(roll, roll.known_ranks(), at, other) == (other == floor)
     }
   }
 }
@@ -469,7 +498,7 @@ pub proof fn the_true_floor_is_never_ruled_out(roll: Roll, actual: [Int], at: Si
 
   all_floors_rise(actual)
   if roll.memories.size != roll.floor_count {
-    spec known = roll.known_floors()
+    spec known = roll.known_ranks()
 
     prove is_possible(roll, known, at, actual[at])
   }

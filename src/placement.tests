@@ -1,7 +1,7 @@
 // Decides for every board. `boards` has a digit for each remembered floor, or ? for a new board.
-fn verdicts(floor_count: Size, boards: Str) -> List<Verdict> {
+fn verdicts(floor_count: Size, boards: Str, skipped: [Size] = []) -> List<Verdict> {
   memories = boards.bytes.map(byte => if byte == '?' { none } else { Size.of(byte - '0') })
-  roll = Roll { floor_count, memories }
+  roll = Roll { floor_count, memories, skips: Skips.of(skipped) }
   List.filled_by(boards.size, at => roll.decide(at))
 }
 
@@ -302,4 +302,76 @@ test "a floor that's learned can put a misplaced board in order, which then hold
   expect verdicts(9, "0?276??7?")[1] == :serves(1)
   expect verdicts(9, "0?276??7?")[5] == :serves(5)
   expect verdicts(9, "0?2765?7?")[1] == :neighbors_conflict
+}
+
+test "a skipped floor isn't a missing landing" {
+  expect verdicts(6, "????", skipped: [0, 3]) == [:serves(1), :serves(2), :serves(4), :serves(5)]
+  expect verdicts(5, "0?4", skipped: [2]) == [:serves(0), :ambiguous(between(1, 3)), :serves(4)]
+  expect verdicts(3, "0?2", skipped: [1]) == [:serves(0), :counts_conflict, :serves(2)]
+}
+
+test "a board that remembers a skipped floor serves nothing, and holds back every new board" {
+  expect verdicts(5, "?23?", skipped: [2])
+    == [:neighbors_conflict, :disputed(between(1, 1)), :serves(3), :neighbors_conflict]
+  expect verdicts(3, "01?", skipped: [1])[2] == :counts_conflict
+}
+
+test "a board that remembers a skipped floor isn't a known neighbor" {
+  expect verdicts(6, "02", skipped: [2]) == [:serves(0), :disputed(between(1, 5))]
+}
+
+test "a swap with a board that remembers a skipped floor is noticed" {
+  expect verdicts(4, "0213", skipped: [2]).map(verdict => verdict is :serves(_))
+    == [true, false, false, true]
+}
+
+test "a board beside an opening isn't measured from one that remembers a skipped floor" {
+  roll = Roll { floor_count: 7, memories: [2, 3, 6], gap: 2, skips: Skips.of([2]) }
+  expect roll.decide(1) == :disputed(between(1, 5))
+}
+
+// Renumbers a verdict's floors, from their positions in `listed`.
+fn renumbered(verdict: Verdict, listed: [Size]) -> Verdict {
+  match verdict {
+    :serves(floor) => :serves(listed[floor])
+    :ambiguous(span) => :ambiguous(between(listed[span.low], listed[span.high]))
+    :disputed(span) if not span.is_empty() =>
+      :disputed(between(listed[span.low], listed[span.high]))
+    else => verdict
+  }
+}
+
+test "boards that remember no skipped floor are judged as if the list didn't have those floors" {
+  listed = landings_in(each(0b000001, 0b011010, 0b011110, 0b101101, 0b110011))
+  skips = Skips.of(landings_in(63).filter(floor => not listed.has(floor)))
+  board_count = each(1..=5)
+  gap: Size? = if each(false, true) { Size(each(0..=board_count)) } else { none }
+  for positions in all_memories(board_count) {
+    if positions.any(memory => memory is some(floor) and floor >= listed.size) { continue }
+    plain = Roll { floor_count: listed.size, memories: positions, gap }
+    memories = positions.map(memory => memory.map(floor => listed[floor]))
+    roll = Roll { floor_count: 6, memories, gap, skips }
+    for at in 0..board_count {
+      expect roll.decide(at) == renumbered(plain.decide(at), listed)
+    }
+  }
+}
+
+test "if just the skipped floors are missing, none serves a wrong floor and all at home serve" {
+  actual = landings_in(each(1..32))
+  skips = Skips.of(landings_in(31).filter(floor => not actual.has(floor)))
+  gap: Size? = if each(false, true) { Size(each(0..=actual.size)) } else { none }
+  for memories in all_memories(actual.size) {
+    is_borrowed = memories.any(memory => memory is some(floor) and not actual.has(floor))
+    for at, floor in actual {
+      verdict = Roll { floor_count: 5, memories, gap, skips }.decide(at)
+      if memories[at] == floor {
+        expect verdict == :serves(floor)
+      } else if memories[at] is not none {
+        expect verdict == :disputed(between(floor, floor))
+      } else {
+        expect verdict == :neighbors_conflict or (verdict == :serves(floor) and not is_borrowed)
+      }
+    }
+  }
 }
