@@ -2,6 +2,7 @@
 import bytes { Bytes }
 import crc
 import ./placement { Verdict }
+import ./skips { Skips }
 
 // One power-up of one node. A board can't be moved without a reboot, so this names a place too.
 pub data Identity { serial: Size, boot: Size }
@@ -14,7 +15,12 @@ pub type Status =
   | decided(Verdict)
 
 pub data Landing { memory: Size?, status: Status }
-pub type Role = controller(floor_count: Size) | board(Landing)
+
+// A controller only mentions skips if it has some, so other shafts' frames don't carry them.
+pub type Role =
+  | controller(floor_count: Size)
+  | board(Landing)
+  | skipping_controller(floor_count: Size, skips: Skips)
 
 // What one node says of itself. `signature` is a digest of the nodes that it sees, if it has heard
 // enough to list them.

@@ -12,6 +12,7 @@ import bytes
 import crc
 import ./frame { Entry, Identity, Landing, Role }
 import ./placement { Roll }
+import ./skips { Skips }
 
 // How many ticks without a sound frame it takes for a cable to count as broken.
 pub const patience = 32
@@ -23,10 +24,10 @@ pub data Member { identity: Identity, landing: Landing }
 
 // An agreed count. The boards are in order from the bottom up. If the loop is open, `gap` says how
 // many of them are below the opening, and the rest are reached by the return cable.
-pub data Census { floor_count: Size, boards: List<Member>, gap: Size? }
+pub data Census { floor_count: Size, boards: List<Member>, gap: Size?, skips: Skips }
 
 pub fn Census.roll(self) -> Roll {
-  claim result.floor_count == @floor_count and result.gap == @gap
+  claim result.floor_count == @floor_count and result.gap == @gap and result.skips == @skips
   claim result.memories.size == @boards.size
   claim every at, board in @boards { result.memories[at] == board.landing.memory }
 
@@ -34,6 +35,7 @@ pub fn Census.roll(self) -> Roll {
     floor_count: @floor_count,
     memories: @boards.map(board => board.landing.memory),
     gap: @gap,
+    skips: @skips,
   }
 }
 
@@ -170,7 +172,7 @@ fn Relay.chain(self) -> Chain? {
 
   var nodes = lower + [@own]
   if not is_closed { nodes.extend(upper) }
-  if nodes.find_where(entry => entry.role is :controller(_)) is some(start) {
+  if nodes.find_where(entry => entry.role is not :board(_)) is some(start) {
     nodes.rotate_left(start)
     return Chain { gap: if is_closed { none } else { nodes.size - start }, nodes }
   }
@@ -195,11 +197,16 @@ fn Chain.outlook(self) -> Outlook {
     }
   }
 
-  :controller(floor_count) = @nodes[0].role else return :cut_off
+  (floor_count, skips) = match @nodes[0].role {
+    :controller(count) => (count, Skips {})
+    :skipping_controller(count, skipped) => (count, skipped)
+    :board(_) => return :cut_off
+  }
+
   boards = @nodes[1..].map(entry => {
     :board(landing) = entry.role else panic("a loop has only one controller")
     Member { identity: entry.identity, landing }
   })
 
-  :agreed(Census { floor_count, boards, gap: @gap.map(nodes => Size(nodes - 1)) })
+  :agreed(Census { floor_count, boards, gap: @gap.map(nodes => Size(nodes - 1)), skips })
 }

@@ -2,8 +2,9 @@
 // them. Only this module knows where the boards really are. They learn nothing except by frames.
 import random
 import ./board { Board }
-import ./frame { Identity }
+import ./frame { Identity, Role }
 import ./relay { Census, Frames, Relay, patience }
+import ./skips { Skips }
 
 pub type Percent = Int where 0 <= it <= 100
 
@@ -14,6 +15,7 @@ type Socket = bypassed | live(Board) | dead
 // from the controller, and the last is the return cable.
 pub type Shaft {
   floor_count: Size,
+  skips: Skips = Skips {},  // The controller keeps these in flash, with its floor list.
   controller_identity: Identity,
   controller: Relay,
   sockets: List<Socket>,
@@ -77,6 +79,24 @@ pub fn Shaft.wipe(edit self, place: Size) { @board_at(place).wipe() }
 pub fn Shaft.kill(edit self, place: Size) {
   if @sockets[place] is not :live(_) { fail NoLiveBoard { place } }
   @sockets[place] = :dead
+}
+
+// Tells the controller all the floors to skip. Signatures only cover identities, so it takes a
+// reboot to keep these out of a count that began without them.
+pub fn Shaft.set_skips(edit self, take skips: Skips) {
+  @skips = skips
+  @reboot_controller()
+}
+
+fn Shaft.reboot_controller(edit self) {
+  role: Role = if @skips.is_empty() {
+    :controller(@floor_count)
+  } else {
+    :skipping_controller(@floor_count, @skips)
+  }
+
+  @controller_identity = @controller_identity.rebooted()
+  @controller = Relay.new(@controller_identity, role)
 }
 
 // Returns what comes out at the far end of a cable.
@@ -143,11 +163,7 @@ pub fn Shaft.tick(edit self) -> Bool {
 
 // Runs one tick on bad power, in which each node has a chance of 1 in 50 of rebooting.
 pub fn Shaft.flicker(edit self) {
-  if @rng.below(50) == 0 {
-    @controller_identity = @controller_identity.rebooted()
-    @controller = Relay.new(@controller_identity, :controller(@floor_count))
-  }
-
+  if @rng.below(50) == 0 { @reboot_controller() }
   for edit socket in @sockets {
     if edit socket is :live(board) and @rng.below(50) == 0 { board.reboot() }
   }

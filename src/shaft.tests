@@ -36,9 +36,10 @@ fn Shaft.expect_true_count(self, census: Census) {
   }
 
   gap: Size? = if breaks.is_empty() { none } else { Size(below) }
-  expect census == Census { floor_count: @floor_count, boards: reached, gap }
+  expect census == Census { floor_count: @floor_count, boards: reached, gap, skips: @skips }
   for at, board in reached {
     expect board.landing.status == :decided(census.roll().decide(at))
+    if board.landing.status is :decided(:serves(floor)) { expect not @skips.has(floor) }
   }
 }
 
@@ -406,7 +407,7 @@ test "a count that's under way can give a new board its floor before it hears of
   expect shaft.served_once_settled() == "-1234"
 }
 
-type Trouble = act(Action) | mix_up(MixUp) | unlisted(Cable)
+type Trouble = act(Action) | mix_up(MixUp) | unlisted(Cable) | skip(List<Place>)
 type Troubles = List<(Trouble, Pause)> where it.size <= 12
 
 test "after any trouble, even combined faults, the controller has the true count and verdicts" (
@@ -423,6 +424,7 @@ test "after any trouble, even combined faults, the controller has the true count
       :act(action) => shaft.act(action)
       :mix_up(mix_up) => shaft.mix_up(mix_up)
       :unlisted(place) => shaft.splice(place)
+      :skip(skipped) => shaft.set_skips(Skips.of(skipped.first_items(2).map(floor => Size(floor))))
     }
 
     for _ in 0..pause { _ = shaft.tick() }
@@ -444,4 +446,89 @@ test "new boards wait until a misplaced known neighbor is wiped, replaced or put
   }
 
   expect shaft.served_once_settled() == "01234"
+}
+
+test "new boards count past skipped floors, through noise, reboots and a break" {
+  var shaft = Shaft.new(5, 1)
+  shaft.noise = each(0, 50)
+  for place in 0..5 { shaft.fit(place, none) }
+  for place in [0, 3] { shaft.bypass(place) }
+  cable = each(0..7)
+  if cable < 6 { shaft.set_cut(cable, true) }
+  expect shaft.served_once_settled() == "-----"
+
+  shaft.set_skips(Skips.of([0, 3]))
+  shaft.reboot_controller()
+  for _ in 0..100 { shaft.flicker() }
+  expect shaft.served_once_settled() == "-12-4"
+}
+
+test "a board only hears of a skip over the cables, and serves again once it's taken back" {
+  var shaft = Shaft.new(5, 1)
+  _ = shaft.settle()
+  shaft.set_skips(Skips.of([2]))
+  for _ in 0..2 {
+    _ = shaft.tick()
+    expect shaft.board_at(2).relay.outlook is :agreed(census) and census.skips.is_empty()
+  }
+
+  expect shaft.served_once_settled() == "01-34"
+  shaft.set_skips(Skips {})
+  expect shaft.served_once_settled() == "01234"
+}
+
+// A floor is skipped just while its board is out, so each count is exact.
+type Upkeep = mix_up(MixUp) | take_out_and_skip(Place)
+type Upkeeps = List<(Upkeep, Pause)> where it.size <= 16
+
+fn Shaft.skip_just_the_bypassed(edit self) {
+  places = List.filled_by(floors, place => Size(place))
+  skips = Skips.of(places.filter(place => @sockets[place] is :bypassed))
+  if skips != @skips { @set_skips(skips) }
+}
+
+test "while just the bypassed floors are skipped, no mix-up makes a button call the wrong floor" (
+  steps: Upkeeps,
+  cut: Cable?,
+  noise: Noise,
+  seed: Int,
+) {
+  var shaft = Shaft.new(floors, seed)
+  shaft.noise = noise
+  if cut is some(cable) { shaft.set_cut(cable, true) }
+  for (upkeep, pause) in steps {
+    match upkeep {
+      :mix_up(:wipe(place)) => if shaft.sockets[place] is :live(_) { shaft.wipe(place) }
+      :mix_up(mix_up) => shaft.mix_up(mix_up)
+      :take_out_and_skip(place) => shaft.bypass(place)
+    }
+
+    shaft.skip_just_the_bypassed()
+    shaft.run_and_watch(pause)
+  }
+
+  served = shaft.served_once_settled()
+  for place, memory in shaft.memories() { expect (served[place] != '-') == (memory == Size(place)) }
+
+  for place in 0..floors {
+    if shaft.sockets[place] is :live(_) { shaft.wipe(place) }
+  }
+
+  _ = shaft.served_once_settled()
+  for place, socket in shaft.sockets {
+    if socket is :live(board) { expect board.floor() == Size(place) }
+  }
+}
+
+// Rule 3 in NOTES.md names this limit.
+test "a wrong skip can teach a new board a wrong floor, until it's put right and the board wiped" {
+  var shaft = Shaft.new(4, 1)
+  shaft.bypass(1)
+  shaft.fit(2, none)
+  shaft.set_skips(Skips.of([2]))
+  expect shaft.served_once_settled() == "0-13"
+  shaft.set_skips(Skips.of([1]))
+  expect shaft.served_once_settled() == "0--3"
+  shaft.wipe(2)
+  expect shaft.served_once_settled() == "0-23"
 }

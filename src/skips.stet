@@ -15,6 +15,7 @@ pub fn Skips.of(floors: [Size]) -> Skips {
   Skips { floors: ascending }
 }
 
+pub fn Skips.is_empty(self) -> Bool { @floors.is_empty() }
 pub fn Skips.has(self, floor: Int) -> Bool { @floors.any(skipped => skipped == floor) }
 
 // Returns how many of the floors below this one aren't skipped.
