@@ -1,12 +1,14 @@
 // What the controller can conclude from a count. Boards are named by their positions in it.
 import ./placement { Span }
 import ./relay { Census }
+import ./skips { Skips }
 
 // An opening in the loop. Every break is between these two boards, and none stands for the
 // controller. Any boards in there can't be reached, and are on the floors in `unreachable`.
 pub data Opening { below: Size?, above: Size?, unreachable: Span }
 
-// Returns the floors that a board may be on, or none if the count says nothing about that.
+// Returns the floors that a board may be on, or none if the count says nothing about that. It can't
+// be on a skipped one among them.
 pub fn whereabouts(census: Census, at: Size) -> Span? {
   span = match census.boards[at].landing.status {
     :decided(:serves(floor)) => Span { low: floor, high: floor }
@@ -93,18 +95,21 @@ pub fn opening(census: Census) -> Opening? {
   Opening { below: Size.of(gap - 1), above, unreachable }
 }
 
-// Returns the floors that no board in the count can be on, apart from those that are out of reach.
+// Returns the floors that no board in the count can be on, apart from those that are skipped or out
+// of reach.
 pub fn bypassed_floors(census: Census) -> List<Int> {
   claim every floor in result {
-    (if opening(census) is some(open) { not open.unreachable.has(floor) })
+    not census.skips.has(floor)
+      and (if opening(census) is some(open) { not open.unreachable.has(floor) })
       and every at in 0..census.boards.size {
         whereabouts(census, at) is some(span) and not span.has(floor)
       }
   }
 
-  // Every other floor is unreachable, or may have one of the boards on it.
+  // Every other floor is skipped or unreachable, or may have one of the boards on it.
   claim every floor in 0..census.floor_count {
     result.has(floor)
+      or census.skips.has(floor)
       or (opening(census) is some(open) and open.unreachable.has(floor))
       or any at in 0..census.boards.size {
         if whereabouts(census, at) is some(span) { span.has(floor) }
@@ -115,7 +120,14 @@ pub fn bypassed_floors(census: Census) -> List<Int> {
   if opening(census) is some(open) { spans.push(open.unreachable) }
   List
     .filled_by(census.floor_count, floor => floor)
+    .filter(floor => not census.skips.has(floor))
     .filter(floor => spans.all(span => span is some(floors) and not floors.has(floor)))
+}
+
+// Returns the skipped floors, apart from those that are out of reach and may hold a dead board.
+pub fn skipped_floors(census: Census) -> List<Size> {
+  open = opening(census) else return census.skips.floors
+  census.skips.floors.filter(floor => not open.unreachable.has(floor))
 }
 
 // `actual` has the floors that the boards in reach are really on. A single floor that's given for a
@@ -172,7 +184,9 @@ pub proof fn a_hidden_floor_is_only_called_unreachable(
 // Whether the board at `at` remembers a floor, and the one at `other` may be on it.
 spec fn may_belong_at(census: Census, at: Size, other: Size) -> Bool {
   census.boards[at].landing.memory is some(floor)
-    and if whereabouts(census, other) is some(span) { span.low <= floor <= span.high }
+    and if whereabouts(census, other) is some(span) {
+      span.low <= floor <= span.high and not census.skips.has(floor)
+    }
 }
 
 // Whether the board at `at` remembers a floor, and it's the only one that `other` can be on.
@@ -238,8 +252,8 @@ pub fn swapped_pairs(census: Census) -> List<(Size, Size)> {
 
       invariant every (a, b) in pairs { has_grounds(census, in_order, a, b) }
 
-      if not may_be_on(spans[lower], roll.memories[upper]) { continue }
-      if not may_be_on(spans[upper], roll.memories[lower]) { continue }
+      if not may_be_on(spans[lower], roll.memories[upper], roll.skips) { continue }
+      if not may_be_on(spans[upper], roll.memories[lower], roll.skips) { continue }
 
       // Sorting the memories is only a guide for boards whose floors are in doubt, since a
       // second-hand or blank board shifts the rest.
@@ -267,10 +281,10 @@ pub fn is_sure_swap(census: Census, lower: Size, upper: Size) -> Bool {
 }
 
 // Returns whether a board with these whereabouts may be on a floor that another remembers.
-fn may_be_on(floors: Span?, memory: Size?) -> Bool {
+fn may_be_on(floors: Span?, memory: Size?, skips: Skips) -> Bool {
   floor = memory else return false
   span = floors else return true
-  span.has(floor)
+  span.has(floor) and not skips.has(floor)
 }
 
 fn is_one_floor(floors: Span?) -> Bool { floors is some(span) and span.low == span.high }
@@ -352,9 +366,10 @@ pub proof fn a_full_count_names_just_the_swaps(census: Census, lower: Size, uppe
   claim if is_sure_swap(census, lower, upper) returns is_sure { is_sure }
 }
 
-// Returns whether the loop is closed, with one board for each floor and all of them in service.
+// Returns whether the loop is closed, with one board for each floor that isn't skipped and all of
+// them in service.
 pub fn is_sound(census: Census) -> Bool {
   census.gap is none
-    and census.boards.size == census.floor_count
+    and census.boards.size == census.roll().rank_count()
     and census.boards.all(board => board.landing.status is :decided(:serves(_)))
 }

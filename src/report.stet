@@ -3,17 +3,22 @@ import unicode
 import ./diagnosis { Opening }
 import ./placement { Span }
 import ./relay { Census }
+import ./skips { Skips }
 
 // Returns a table of the shaft from the top down, and then a line for each thing to look at.
 pub fn text(census: Census, names: [Text]) -> Text {
   header: List<Text> = ["Floor", "Board", "State"]
-  var page = unicode.format_table([header] + rows(census, names).reversed(), [])
+  cells = rows(census, names).reversed().map(row => row.cells)
+  var page = unicode.format_table([header] + cells, [])
   for line in findings(census, names) { page.add("{line}\n") }
   page
 }
 
-fn rows(census: Census, names: [Text]) -> List<List<Text>> {
-  var rows = List<List<Text>>(), bypassed = diagnosis.bypassed_floors(census).reversed()
+// `start` is the lowest floor that the row names, if it names any.
+type Row { start: Int?, cells: List<Text> }
+
+fn rows(census: Census, names: [Text]) -> List<Row> {
+  var rows = List<Row>(), bypassed = diagnosis.bypassed_floors(census).reversed()
   for at in 0..=census.boards.size {
     if census.gap == Size(at) and diagnosis.opening(census) is some(open) {
       add_bypassed(edit rows, edit bypassed, open.unreachable.low, names)
@@ -23,24 +28,36 @@ fn rows(census: Census, names: [Text]) -> List<List<Text>> {
     if at == census.boards.size { break }
     span = diagnosis.whereabouts(census, at)
     if span is some(floors) { add_bypassed(edit rows, edit bypassed, floors.low, names) }
-    rows.push([one_of(span, names), serial(census, at), state(census, at, names)])
+    floor_names = one_of(span, census.skips, names)
+    rows.push(Row {
+      start: span?.low,
+      cells: [floor_names, serial(census, at), state(census, at, names)],
+    })
   }
 
   add_bypassed(edit rows, edit bypassed, names.size, names)
+  for floor in diagnosis.skipped_floors(census) {
+    at = rows.find_where(row => row.start is some(start) and start > floor) else rows.size
+    rows.insert(at, Row { start: floor, cells: [names[floor], "-", "skipped"] })
+  }
+
   rows
 }
 
 // Moves the floors below `limit` from `bypassed`, which has the lowest last, to the rows.
-fn add_bypassed(edit rows: List<List<Text>>, edit bypassed: List<Int>, limit: Int, names: [Text]) {
+fn add_bypassed(edit rows: List<Row>, edit bypassed: List<Int>, limit: Int, names: [Text]) {
   while bypassed.last() is some(floor) and floor < limit {
-    rows.push([names[floor], "-", "no board on the loop"])
+    rows.push(Row { start: floor, cells: [names[floor], "-", "no board on the loop"] })
     _ = bypassed.pop()
   }
 }
 
-fn opening_row(open: Opening, names: [Text]) -> List<Text> {
-  if open.unreachable.is_empty() { return ["", "", "-- break --"] }
-  [all_of(open.unreachable, names), "?", "unreachable, condition unknown"]
+fn opening_row(open: Opening, names: [Text]) -> Row {
+  if open.unreachable.is_empty() { return Row { start: none, cells: ["", "", "-- break --"] } }
+  Row {
+    start: open.unreachable.low,
+    cells: [all_of(open.unreachable, names), "?", "unreachable, condition unknown"],
+  }
 }
 
 fn state(census: Census, at: Size, names: [Text]) -> Text {
@@ -53,6 +70,8 @@ fn state(census: Census, at: Size, names: [Text]) -> Text {
       "unassigned: contradictory counts, {at} below and {above} above"
     }
     :decided(:neighbors_conflict) => "unassigned: its count contradicts what others remember"
+    :decided(:disputed(_)) if remembers_skipped(census, at) =>
+      "out of service: remembers floor {remembered(census, at, names)}, which is skipped"
     :decided(:disputed(_)) => "out of service: remembers floor {remembered(census, at, names)}"
     :counting | :cut_off => "still counting"
   }
@@ -60,17 +79,12 @@ fn state(census: Census, at: Size, names: [Text]) -> Text {
 
 fn findings(census: Census, names: [Text]) -> List<Text> {
   if diagnosis.is_sound(census) {
-    return ["The loop is closed, and every floor is in service."]
+    floors = if census.skips.is_empty() { "every floor" } else { "every floor that isn't skipped" }
+    return ["The loop is closed, and {floors} is in service."]
   }
 
   var lines = List<Text>()
-  counts =
-    "{census.boards.size.with_noun("board")} answered for a list of {names.size.with_noun("floor")}"
-  if census.boards.size > names.size {
-    lines.push("Contradictory counts: {counts}. Look for an unlisted landing.")
-  } else if census.boards.size < names.size {
-    lines.push("Short count: {counts}.")
-  }
+  if count_finding(census) is some(line) { lines.push(line) }
 
   pairs = diagnosis.swapped_pairs(census)
   for (lower, upper) in pairs { lines.push(swap_finding(census, lower, upper, names)) }
@@ -82,6 +96,22 @@ fn findings(census: Census, names: [Text]) -> List<Text> {
 
   if diagnosis.opening(census) is some(open) { lines.push(inspection(census, open, names)) }
   lines
+}
+
+// Describes a count that has too many boards, or too few, for the floors that aren't skipped.
+fn count_finding(census: Census) -> Text? {
+  answered = census.boards.size
+  var counts =
+    "{answered.with_noun("board")} answered for a list of {census.floor_count.with_noun("floor")}"
+  var causes = "an unlisted landing"
+  if not census.skips.is_empty() {
+    counts.add(", with {census.skips.floors.size} skipped")
+    causes.add(", or a board on a skipped floor")
+  }
+
+  expected = census.roll().rank_count()
+  if answered > expected { return "Contradictory counts: {counts}. Look for {causes}." }
+  if answered < expected { "Short count: {counts}." } else { none }
 }
 
 // Describes a pair of boards. If either one's floor is in doubt, one of the two may be at home.
@@ -108,10 +138,12 @@ fn misfit(census: Census, at: Size, names: [Text]) -> Text? {
 
   :decided(:disputed(span)) = landing.status else return none
   memory = "{board} remembers floor {remembered(census, at, names)}"
-  if span.is_empty() or (landing.memory is some(floor) and span.has(floor)) {
+  if remembers_skipped(census, at) {
+    "Skipped floor: {memory}. Unskip that floor if the board is on it, or else wipe the board."
+  } else if span.is_empty() or (landing.memory is some(floor) and span.has(floor)) {
     "Unconfirmed: {memory}, but the boards in reach leave that in doubt."
   } else {
-    "Misplaced: {memory}, but the count puts it on {one_of(span, names)}."
+    "Misplaced: {memory}, but the count puts it on {one_of(span, census.skips, names)}."
   }
 }
 
@@ -143,13 +175,17 @@ fn remembered(census: Census, at: Size, names: [Text]) -> Text {
   names[floor]
 }
 
+fn remembers_skipped(census: Census, at: Size) -> Bool {
+  census.boards[at].landing.memory is some(floor) and census.skips.has(floor)
+}
+
 fn all_of(span: Span, names: [Text]) -> Text {
   if span.low == span.high { names[span.low] } else { "{names[span.low]} to {names[span.high]}" }
 }
 
-fn one_of(floors: Span?, names: [Text]) -> Text {
+fn one_of(floors: Span?, skips: Skips, names: [Text]) -> Text {
   span = floors else return "?"
-  match span.high - span.low {
+  match skips.rank(Size(span.high)) - skips.rank(Size(span.low)) {
     0 => names[span.low]
     1 => "{names[span.low]} or {names[span.high]}"
     else => "one of {all_of(span, names)}"

@@ -462,3 +462,123 @@ test "after one swap, no missing landings make the report send a board away from
     expect line.starts_with("Swapped: boards #{upper + 1} and #{lower + 1},")
   }
 }
+
+test "a skipped floor goes below the lowest row that starts higher, or else at the top" {
+  page = report_after((edit shaft) => {
+    for place in [0, 1, 4] { shaft.bypass(place) }
+    shaft.set_skips(Skips.of([0, 4]))
+  })
+
+  expect page == """
+    Floor  Board  State
+    3      -      skipped
+    2      #4     in service
+    1      #3     in service
+    G      -      no board on the loop
+    B      -      skipped
+    Short count: 2 boards answered for a list of 5 floors, with 2 skipped.
+
+    """
+}
+
+test "a skipped floor goes above a `?`, which starts at no floor" {
+  page = report_after((edit shaft) => {
+    shaft.set_skips(Skips.of([2]))
+    shaft.fit(3, none)
+    shaft.set_cut(1, true)
+  })
+
+  expect page == """
+    Floor  Board  State
+    3      #5     in service
+    1      -      skipped
+    ?      #6     unassigned: contradictory counts, 3 below and 1 above
+    ?      #3     out of service: remembers floor 1, which is skipped
+    G      #2     in service
+                  -- break --
+    B      #1     in service
+    Contradictory counts: 5 boards answered for a list of 5 floors, with 1 skipped. Look for an unlisted landing, or a board on a skipped floor.
+    Skipped floor: board #3 remembers floor 1. Unskip that floor if the board is on it, or else wipe the board.
+    Inspect the cable between floor B and floor G.
+
+    """
+}
+
+test "a row of three or more floors names its two ends, which aren't skipped" {
+  page = report_after((edit shaft) => {
+    for place in [0, 2, 3, 4] { shaft.bypass(place) }
+    shaft.fit(1, none)
+    shaft.set_skips(Skips.of([2, 4]))
+  })
+
+  expect page == """
+    Floor          Board  State
+    3              -      skipped
+    1              -      skipped
+    one of B to 2  #6     unassigned: its floor is ambiguous
+    Short count: 1 board answered for a list of 5 floors, with 2 skipped.
+
+    """
+}
+
+test "a board isn't paired with one whose row only passes over its skipped floor" {
+  page = report_after((edit shaft) => {
+    shaft.swap(1, 2)
+    shaft.swap(2, 3)
+    for place in [0, 2] { shaft.bypass(place) }
+    shaft.set_skips(Skips.of([2]))
+  })
+
+  expect page == """
+    Floor   Board  State
+    3       #5     in service
+    1       -      skipped
+    G or 2  #2     out of service: remembers floor G
+    B or G  #3     out of service: remembers floor 1, which is skipped
+    Short count: 3 boards answered for a list of 5 floors, with 1 skipped.
+    Skipped floor: board #3 remembers floor 1. Unskip that floor if the board is on it, or else wipe the board.
+    Unconfirmed: board #2 remembers floor G, but the boards in reach leave that in doubt.
+
+    """
+}
+
+test "whatever is wrong, a skipped floor is called skipped or unreachable, and nothing else" (
+  first: Place,
+  second: Place,
+  troubles: Troubles,
+) {
+  skips = Skips.of([first, second])
+  page = report_after((edit shaft) => {
+    shaft.bypass(first)
+    shaft.set_skips(skips)
+    for trouble in troubles { shaft.suffer(trouble) }
+  })
+
+  hidden = page.lines().filter(line => line.ends_with("unreachable, condition unknown"))
+  unreachable = hidden.flat_map(row => floors_in(row))
+  for floor, name in names {
+    rows =
+      page.lines().filter(line => line.cut_text("  ").0.words().has(name) and line.contains("  "))
+    skipped = rows.filter(row => row.words().list()[1..] == ["-", "skipped"])
+    expect skipped.size == Int(skips.has(floor) and not unreachable.has(name))
+    if skips.has(floor) { expect rows.all(row => skipped.has(row) or hidden.has(row)) }
+  }
+}
+
+test "with true skips, the report still sends the mechanic to every break and hidden landing" {
+  skipped = each(0..5)
+  replaced = each(0..5)
+  var site = Site { ..sound_site(), breaks: [each(0..=5), each(0..=5)] }
+  site.sockets[replaced] = :live(6)
+  site.sockets[skipped] = each(Socket.bypassed, Socket.dead)
+  page = report_after((edit shaft) => {
+    for cable in site.breaks { shaft.set_cut(Size(cable), true) }
+    shaft.fit(replaced, none)
+    if site.sockets[skipped] is :dead { shaft.kill(skipped) } else { shaft.bypass(skipped) }
+    shaft.set_skips(Skips.of([skipped]))
+  })
+
+  if site.sockets[skipped] is :dead { site.breaks.extend([skipped, skipped + 1]) }
+  site.expect_stretch(page)
+  site.expect_unreachable(page)
+}
