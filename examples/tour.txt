@@ -36,3 +36,14 @@ report
 # 7. Without the mezzanine's board, both replacements learn their floors.
 bypass M
 report
+
+# 8. A replacement beside a bypassed landing learns its floor once that one is skipped.
+bypass 3
+replace 4
+skip 3
+report
+
+# 9. The landing gets a board again, and its skip is taken back.
+replace 3
+unskip 3
+report

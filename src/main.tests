@@ -390,3 +390,182 @@ test "a misplaced board that isn't a known neighbor only holds back the board on
 
   with_tool(() => expect_trouble("floors G 1 2 3 4 5\nswap 1 3\nreplace 3 5\n", report))
 }
+
+test "a replacement beside a bypass learns its floor once that's skipped" with scenarios {
+  report = """
+    Report 1, at tick 45
+    Floor   Board  State
+    4       #5     in service
+    3       #4     in service
+    1 or 2  #6     unassigned: its floor is ambiguous
+    G       #1     in service
+    Short count: 4 boards answered for a list of 5 floors.
+
+    Report 2, at tick 90
+    Floor  Board  State
+    4      #5     in service
+    3      #4     in service
+    2      #6     in service
+    1      -      skipped
+    G      #1     in service
+    The loop is closed, and every floor that isn't skipped is in service.
+
+    """
+
+  steps = "floors G 1 2 3 4\nbypass 1\nreplace 2\nreport\nskip 1\n"
+  with_tool(() => {
+    expect run_command("", input: steps) == CommandResult { exit_code: 0, stdout: report }
+  })
+}
+
+test "a shaft of new boards counts itself past two skipped floors" with scenarios {
+  report = """
+    Report 1, at tick 45
+    Floor  Board  State
+    5      #12    in service
+    4      #11    in service
+    3      -      skipped
+    2      #9     in service
+    1      #8     in service
+    G      -      skipped
+    The loop is closed, and every floor that isn't skipped is in service.
+
+    """
+
+  steps = "floors G 1 2 3 4 5\nreplace *\nbypass G\nbypass 3\nskip G 3\n"
+  with_tool(() => {
+    expect run_command("", input: steps) == CommandResult { exit_code: 0, stdout: report }
+  })
+}
+
+test "a board from a skipped floor holds back a new one until it's wiped" with scenarios {
+  report = """
+    Report 1, at tick 48
+    Floor  Board  State
+    5      #7     unassigned: its count contradicts what others remember
+    4      -      skipped
+    3      #4     in service
+    2      #3     in service
+    1      #5     out of service: remembers floor 4, which is skipped
+    G      #1     in service
+    Skipped floor: board #5 remembers floor 4. Unskip that floor if the board is on it, or else wipe the board.
+    Contradiction: the floors that other boards remember leave none for board #7.
+
+    Report 2, at tick 96
+    Floor  Board  State
+    5      #7     in service
+    4      -      skipped
+    3      #4     in service
+    2      #3     in service
+    1      #5     in service
+    G      #1     in service
+    The loop is closed, and every floor that isn't skipped is in service.
+
+    """
+
+  steps = "floors G 1 2 3 4 5\nkill 1\nswap 1 4\nbypass 4\nskip 4\nreplace 5\nreport\nwipe 1\n"
+  with_tool(() => {
+    expect run_command("", input: steps) == CommandResult { exit_code: 0, stdout: report }
+  })
+}
+
+test "a board on a skipped floor is one too many until the skip is taken back" with scenarios {
+  report = """
+    Report 1, at tick 42
+    Floor  Board  State
+    3      #4     in service
+    2      #3     in service
+    1      -      skipped
+    G      #1     in service
+    The loop is closed, and every floor that isn't skipped is in service.
+
+    Report 2, at tick 87
+    Floor  Board  State
+    3      #4     in service
+    2      #3     in service
+    1      -      skipped
+    ?      #5     unassigned: contradictory counts, 1 below and 2 above
+    G      #1     in service
+    Contradictory counts: 4 boards answered for a list of 4 floors, with 1 skipped. Look for an unlisted landing, or a board on a skipped floor.
+
+    Report 3, at tick 132
+    Floor  Board  State
+    3      #4     in service
+    2      #3     in service
+    1      #5     in service
+    G      #1     in service
+    The loop is closed, and every floor is in service.
+
+    """
+
+  steps = "floors G 1 2 3\nbypass 1\nskip 1\nreport\nreplace 1\nreport\nunskip 1\n"
+  with_tool(() => {
+    expect run_command("", input: steps) == CommandResult { exit_code: 0, stdout: report }
+  })
+}
+
+test "a board's row leaves out a skipped floor" with scenarios {
+  report = """
+    Report 1, at tick 42
+    Floor   Board  State
+    4       #5     in service
+    2       -      skipped
+    1 or 3  #6     unassigned: its floor is ambiguous
+    G       #1     in service
+    Short count: 3 boards answered for a list of 5 floors, with 1 skipped.
+
+    """
+
+  with_tool(
+    () => expect_trouble("floors G 1 2 3 4\nbypass 2\nskip 2\nbypass 3\nreplace 1\n", report)
+  )
+}
+
+test "a skipped floor with a dead board is called unreachable" with scenarios {
+  report = """
+    Report 1, at tick 73
+    Floor  Board  State
+    4      #5     in service
+    3      #4     in service
+    2      #6     in service
+    1      ?      unreachable, condition unknown
+    G      #1     in service
+    Inspect the cable between floor G and floor 2. It may have more than one break, or a dead board.
+
+    """
+
+  with_tool(() => expect_trouble("floors G 1 2 3 4\nkill 1\nreplace 2\nskip 1\n", report))
+}
+
+test "a swap with a board that remembers a skipped floor is noticed" with scenarios {
+  report = """
+    Report 1, at tick 45
+    Floor  Board  State
+    3      #4     in service
+    2      -      skipped
+    ?      #2     out of service: remembers floor 1
+    ?      #3     out of service: remembers floor 2, which is skipped
+    G      #1     in service
+    Contradictory counts: 4 boards answered for a list of 4 floors, with 1 skipped. Look for an unlisted landing, or a board on a skipped floor.
+    Possibly swapped: boards #3 and #2 remember floors 2 and 1. Check which floor each is on before moving either.
+
+    """
+
+  with_tool(() => expect_trouble("floors G 1 2 3\nswap 1 2\nskip 2\n", report))
+}
+
+test "skipping every floor is a wrong scenario" with scenarios {
+  with_tool(() => {
+    expect run_command("", input: "floors G 1\nskip G\nskip 1\n")
+      == refusal("line 3: that would leave every floor skipped")
+  })
+}
+
+test "a step that changes no skip still restarts the controller" with scenarios {
+  with_tool(() => {
+    idle = run_command("", input: "floors G 1 2\nreport\nwait 0")
+    restarted = run_command("", input: "floors G 1 2\nreport\nunskip 1")
+    expect without_headings(restarted.stdout) == without_headings(idle.stdout)
+    expect restarted.stdout != idle.stdout  // Its second report takes more ticks.
+  })
+}

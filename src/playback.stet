@@ -29,6 +29,7 @@ fn take_step(edit shaft: Shaft, step: Step, floors: [Text], edit outcome: Outcom
     :splice(place) => shaft.splice(place)
     :cut(cable) => shaft.set_cut(cable, true)
     :mend(cable) => shaft.set_cut(cable, false)
+    :set_skips(skips) => shaft.set_skips(skips)
     :noise(percent) => shaft.noise = percent
     :wait(ticks) => for _ in 0..ticks { _ = shaft.tick() }
     :flicker(ticks) => for _ in 0..ticks { shaft.flicker() }

@@ -1,6 +1,7 @@
 // Reads a scenario: a building's floor list, and then what happens to its shaft, a step on each
 // line.
 import ./shaft { Percent }
+import ./skips { Skips }
 
 // Places and cables are numbered as the shaft will have them when the step runs.
 pub type Step =
@@ -13,6 +14,7 @@ pub type Step =
   | splice(Size)
   | cut(Size)
   | mend(Size)
+  | set_skips(Skips)  // All the floors that are skipped from now on.
   | noise(Percent)
   | wait(Size)
   | flicker(Size)
@@ -28,7 +30,7 @@ pub data Mistake { line_number: Size, message: Text }
 type Refusal { message: Text }
 
 // `landings` has the listed floors and the unlisted ones, from the bottom up.
-type Building { floors: List<Text> = [], landings: List<Text> = [] }
+type Building { floors: List<Text> = [], landings: List<Text> = [], skips: Skips = Skips {} }
 
 pub fn parse(text: Str) -> Scenario {
   var building = Building {}, lines = List<Line>(), number = 0
@@ -74,6 +76,19 @@ fn Building.read(edit self, words: [Str]) -> List<Step> {
       @add_landing(place, new_name)
       [:splice(place)]
     }
+    ["skip", _, ..] => {
+      @skips = Skips.of(@skips.floors + words[1..].map(name => @floor(name)))
+      if @skips.floors.size == @floors.size {
+        fail Refusal { message: "that would leave every floor skipped" }
+      }
+
+      [:set_skips(@skips)]
+    }
+    ["unskip", _, ..] => {
+      named = words[1..].map(name => @floor(name))
+      @skips = Skips.of(@skips.floors.filter(floor => not named.has(floor)))
+      [:set_skips(@skips)]
+    }
     ["noise", percent] => [:noise(read_percent(percent))]
     ["wait", ticks] => [:wait(read_ticks(ticks))]
     ["flicker", ticks] => [:flicker(read_ticks(ticks))]
@@ -91,6 +106,7 @@ fn advice(command: Str) -> Text {
     "wipe" | "bypass" | "kill" | "reboot" => "expected `{command} FLOOR`"
     "cut" | "mend" => "expected `{command} above FLOOR` or `{command} below FLOOR`"
     "unlisted" => "expected `unlisted NAME above FLOOR` or `unlisted NAME below FLOOR`"
+    "skip" | "unskip" => "expected `{command} FLOOR...`"
     "noise" => "expected `noise PERCENT`"
     "wait" | "flicker" => "expected `{command} TICKS`"
     "report" => "expected `report` alone"

@@ -22,17 +22,30 @@ test "an unlisted landing moves the places above it, but not the floors" {
     == [:splice(2), :fit(3, 2), :cut(2), :report]
 }
 
+test "skips add up until they're taken back, and a step that changes nothing is still taken" {
+  skipped: List<List<Size>> = [[2], [0, 2], [0, 2], [0], [0], []]
+  expect steps_of("skip 1\nskip B B\nskip 1\nunskip 1 G\nunskip 1\nunskip B")
+    == skipped.map(floors => Step.set_skips(Skips.of(floors))) + [:report]
+  expect steps_of("unlisted M above G\nskip 1") == [:splice(2), :set_skips(Skips.of([2])), :report]
+}
+
 test mistake_in {
-  ""                     => "1: a scenario begins with its floor list, as in `floors G 1 2`"
-  "# G\nfloors"          => "2: a scenario begins with its floor list, as in `floors G 1 2`"
-  "floors G G"           => "1: there's already a floor called `G`"
-  "floors G *"           => "1: `*` can't be a floor's name"
-  "floors G\nfloors 1"   => "2: there's already a floor list"
-  "floors G\nreplace 1"  => "2: there's no floor called `1`"
-  "floors G\nswap G"     => "2: expected `swap FLOOR FLOOR`"
-  "floors G\ncut near G" => "2: expected `above` or `below`, but found `near`"
-  "floors G\nnoise 101"  => "2: expected a percentage from 0 to 100, but found `101`"
-  "floors G\nwait -1"    => "2: expected a number of ticks, but found `-1`"
-  "floors G\njump"       => "2: there's no step called `jump`"
+  ""                                       => "1: a scenario begins with its floor list, as in `floors G 1 2`"
+  "# G\nfloors"                            => "2: a scenario begins with its floor list, as in `floors G 1 2`"
+  "floors G G"                             => "1: there's already a floor called `G`"
+  "floors G *"                             => "1: `*` can't be a floor's name"
+  "floors G\nfloors 1"                     => "2: there's already a floor list"
+  "floors G\nreplace 1"                    => "2: there's no floor called `1`"
+  "floors G\nswap G"                       => "2: expected `swap FLOOR FLOOR`"
+  "floors G\ncut near G"                   => "2: expected `above` or `below`, but found `near`"
+  "floors G\nnoise 101"                    => "2: expected a percentage from 0 to 100, but found `101`"
+  "floors G\nwait -1"                      => "2: expected a number of ticks, but found `-1`"
+  "floors G\njump"                         => "2: there's no step called `jump`"
   "floors G\nunlisted M above G\nspare G from M" => "3: `M` isn't in the floor list"
+  "floors G 1\nskip"                       => "2: expected `skip FLOOR...`"
+  "floors G 1\nunskip"                     => "2: expected `unskip FLOOR...`"
+  "floors G 1\nskip *"                     => "2: `*` isn't in the floor list"
+  "floors G 1\nunskip G 2"                 => "2: `2` isn't in the floor list"
+  "floors G 1\nskip 1 G"                   => "2: that would leave every floor skipped"
+  "floors G 1\nunlisted M above G\nskip M" => "3: `M` isn't in the floor list"
 }
