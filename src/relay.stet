@@ -85,6 +85,16 @@ fn Link.wait(edit self) -> Bool {
   true
 }
 
+// Returns a frame of the trail with this entry added. It's added in place, to save a long copy.
+fn Link.pass_on(edit self, own: Entry) -> List<u8> {
+  claim self == old self
+
+  @trail.push(own)
+  encoded = frame.encode(@trail)
+  _ = @trail.pop()
+  encoded
+}
+
 pub type Relay {
   pub readonly own: Entry,
   below: Link = Link {},
@@ -144,10 +154,7 @@ fn Relay.refresh(edit self) {
   is_signed = @below.trail.all(entry => entry.signature == signature)
     and @above.trail.all(entry => entry.signature == signature)
   @outlook = if chain is some(seen) and is_signed { seen.outlook() } else { :unsure }
-  @sending = Frames {
-    below: frame.encode(@above.trail + [@own]),
-    above: frame.encode(@below.trail + [@own]),
-  }
+  @sending = Frames { below: @above.pass_on(@own), above: @below.pass_on(@own) }
 }
 
 // The nodes that one node sees, in upward order, starting at the controller if it's among them. If
@@ -164,14 +171,14 @@ fn Relay.chain(self) -> Chain? {
 
   if @below.state is :listening or @above.state is :listening { return none }
   lower = @below.trail
-  upper = @above.trail.reversed()
+  upper = @above.trail
   is_closed = @below.state is :connected
     and @above.state is :connected
-    and lower.map(entry => entry.identity) == upper.map(entry => entry.identity)
+    and lower.map(entry => entry.identity) == upper.map(entry => entry.identity).reversed()
   if not is_closed and have_a_node_in_common(lower, upper) { return none }
 
   var nodes = lower + [@own]
-  if not is_closed { nodes.extend(upper) }
+  if not is_closed { nodes.append(upper.reversed()) }
   if nodes.find_where(entry => entry.role is not :board(_)) is some(start) {
     nodes.rotate_left(start)
     return Chain { gap: if is_closed { none } else { nodes.size - start }, nodes }
