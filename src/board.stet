@@ -92,6 +92,12 @@ pub fn Board.tick(edit self, heard: Frames) -> Bool {
       }
   }
 
+  // It serves no floor that's skipped in that count, and learns none if a board remembers one.
+  claim if news(old @relay, heard) is some(:agreed(census)) {
+    (if @floor() is some(floor) { not census.skips.has(floor) })
+      and if placement.remembers_a_skip(census.roll()) { @landing.memory == old @landing.memory }
+  }
+
   // Otherwise it learns nothing. It stops serving if it's cut off, or else carries on as it was.
   claim if news(old @relay, heard) is some(:cut_off) {
     @floor() is none and @landing.memory == old @landing.memory

@@ -1,7 +1,7 @@
 // What the controller can conclude from a count. Boards are named by their positions in it.
 import ./placement { Span }
 import ./relay { Census }
-import ./skips { Skips }
+import ./skips { Skips, rank_of }
 
 // An opening in the loop. Every break is between these two boards, and none stands for the
 // controller. Any boards in there can't be reached, and are on the floors in `unreachable`.
@@ -126,6 +126,12 @@ pub fn bypassed_floors(census: Census) -> List<Int> {
 
 // Returns the skipped floors, apart from those that are out of reach and may hold a dead board.
 pub fn skipped_floors(census: Census) -> List<Size> {
+  claim every floor: Size {
+    result.has(floor)
+      == (census.skips.has(floor)
+        and if opening(census) is some(open) { not open.unreachable.has(floor) })
+  }
+
   open = opening(census) else return census.skips.floors
   census.skips.floors.filter(floor => not open.unreachable.has(floor))
 }
@@ -135,7 +141,7 @@ pub fn skipped_floors(census: Census) -> List<Size> {
 pub proof fn whereabouts_are_true(census: Census, actual: [Int], at: Size) {
   require at < census.boards.size, placement.is_layout(census.roll(), actual)
   require placement.known_are_at_home(census.roll(), actual)
-    or census.boards.size == census.floor_count
+    or census.boards.size == census.roll().rank_count()
   require if census.boards[at].landing.status is :decided(verdict) {
     verdict == census.roll().decide(at)
   }
@@ -194,6 +200,7 @@ spec fn belongs_at(census: Census, at: Size, other: Size) -> Bool {
   census.boards[at].landing.memory is some(floor)
     and whereabouts(census, other) is some(span)
     and span.is_only(floor)
+    and not census.skips.has(floor)
 }
 
 // Whether `pairs` has the board at `lower` with each higher one that it's surely swapped with.
@@ -298,7 +305,7 @@ fn is_disputed(census: Census, at: Size) -> Bool {
 pub proof fn a_sure_swap_is_real(census: Census, actual: [Int], lower: Size, upper: Size) {
   require lower < upper < census.boards.size, placement.is_layout(census.roll(), actual)
   require placement.known_are_at_home(census.roll(), actual)
-    or census.boards.size == census.floor_count
+    or census.boards.size == census.roll().rank_count()
   require if census.boards[lower].landing.status is :decided(verdict) {
     verdict == census.roll().decide(lower)
   }
@@ -346,10 +353,16 @@ pub proof fn a_swapped_board_is_not_trusted(census: Census, lower: Size, upper: 
   }
 }
 
-// When every landing answers, a board's position in the count is its floor. The pairs are then just
+spec fn remembers_rank(census: Census, at: Size, rank: Int) -> Bool {
+  census.boards[at].landing.memory is some(floor)
+    and not census.skips.has(floor)
+    and rank_of(census.skips, floor) == rank
+}
+
+// When the count is full, a board's position in it is its floor's rank. The pairs are then just
 // the boards in each other's places, so exchanging one puts both on the floors that they remember.
 pub proof fn a_full_count_names_just_the_swaps(census: Census, lower: Size, upper: Size) {
-  require lower < upper < census.boards.size, census.boards.size == census.floor_count
+  require lower < upper < census.boards.size, census.boards.size == census.roll().rank_count()
   require if census.boards[lower].landing.status is :decided(verdict) {
     verdict == census.roll().decide(lower)
   }
@@ -359,11 +372,12 @@ pub proof fn a_full_count_names_just_the_swaps(census: Census, lower: Size, uppe
   }
 
   claim swapped_pairs(census).has((lower, upper))
-    == (census.boards[lower].landing.memory == upper
-      and census.boards[upper].landing.memory == lower)
+    == (remembers_rank(census, lower, upper) and remembers_rank(census, upper, lower))
 
   // None of them is only possibly swapped.
   claim if is_sure_swap(census, lower, upper) returns is_sure { is_sure }
+
+  skips.ranks_rise(census.skips)
 }
 
 // Returns whether the loop is closed, with one board for each floor that isn't skipped and all of

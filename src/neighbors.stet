@@ -281,6 +281,15 @@ fn Roll.known_floors(self) -> List<Size?> {
 }
 
 fn Roll.known_ranks(self) -> List<Size?> {
+  claim result.size == @memories.size
+  claim every at, memory in @memories {
+    if memory is some(floor) and is_known(self, at, floor) {
+      result[at] is some(rank) and rank == rank_of(@skips, floor)
+    } else {
+      result[at] is none
+    }
+  }
+
   @known_floors().map(memory => memory.map(floor => @skips.rank(floor)))
 }
 

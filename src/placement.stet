@@ -3,7 +3,7 @@
 // rule counts in ranks, which leave those out. Memories and verdicts hold floors.
 part neighbors
 
-import ./skips { Skips }
+import ./skips { Skips, rank_of }
 
 // The boards that answered one count, from the bottom up, with the floor that each remembers. A
 // landing that's bypassed or out of reach isn't in it, so there may be fewer boards than floors.
@@ -76,15 +76,56 @@ spec fn are_all_counted(roll: Roll, known: [Size?]) -> Bool {
   }
 }
 
+// Whether any board remembers a floor that's skipped.
+pub spec fn remembers_a_skip(roll: Roll) -> Bool {
+  any memory in roll.memories { memory is some(floor) and roll.skips.has(floor) }
+}
+
+// Whether nothing in the count holds back every new board.
+spec fn may_teach(roll: Roll) -> Bool {
+  are_all_counted(roll, roll.known_ranks()) and not remembers_a_skip(roll)
+}
+
+spec fn ends_are_listed(roll: Roll, floors: Span) -> Bool {
+  floors.low >= 0 and not roll.skips.has(floors.low) and not roll.skips.has(floors.high)
+}
+
+// Whether one of these floors has this rank.
+spec fn has_rank(roll: Roll, floors: Span, rank: Int) -> Bool {
+  rank_of(roll.skips, floors.low) <= rank <= rank_of(roll.skips, floors.high)
+}
+
 // Returns the ranks that leave room for the boards counted below and above the one at `at`.
 fn Roll.counted_ranks(self, at: Size) -> Span {
   Span { low: at, high: @rank_count() - (@memories.size - at) }
 }
 
 // Returns the floors that have those ranks.
-pub fn Roll.counted_span(self, at: Size) -> Span { @floors_at(@counted_ranks(at)) }
+pub fn Roll.counted_span(self, at: Size) -> Span {
+  require at < @memories.size
+  claim never panics
+  claim result.is_empty() == (@memories.size > @rank_count())
+  claim if not result.is_empty() {
+    ends_are_listed(self, result)
+      and rank_of(@skips, result.low) == at
+      and rank_of(@skips, result.high) == @rank_count() - (@memories.size - at)
+  }
+
+  @floors_at(@counted_ranks(at))
+}
 
 fn Roll.floors_at(self, ranks: Span) -> Span {
+  require ranks.is_empty() or (0 <= ranks.low and ranks.high < @rank_count())
+  claim never panics
+  claim result.is_empty() == ranks.is_empty()
+  claim (result.low == result.high) == (ranks.low == ranks.high)
+  claim if not ranks.is_empty() {
+    ends_are_listed(self, result)
+      and rank_of(@skips, result.low) == ranks.low
+      and rank_of(@skips, result.high) == ranks.high
+  }
+
+  proof skips.ranks_rise(@skips)
   if ranks.is_empty() { return ranks }
   Span { low: @skips.floor_at(Size(ranks.low)), high: @skips.floor_at(Size(ranks.high)) }
 }
@@ -151,6 +192,8 @@ fn Roll.counts_allow_all(self, known: [Size?]) -> Bool {
 }
 
 fn Roll.has_skipped_memory(self) -> Bool {
+  claim result == remembers_a_skip(self)
+
   @memories.any(memory => memory is some(floor) and @skips.has(floor))
 }
 
@@ -167,7 +210,7 @@ fn Roll.decide_new(self, known: [Size?], at: Size) -> Verdict {
   if ranks.low < ranks.high { return :ambiguous(@floors_at(ranks)) }
 
   // A board that's out of order may still be the one that belongs there.
-  floor = @skips.floor_at(Size(ranks.low))
+  floor = Size(@skips.floor_at(Size(ranks.low)))
   if @memories.has(floor) { :neighbors_conflict } else { :serves(floor) }
 }
 
@@ -244,77 +287,98 @@ fn Roll.decide_remembering(self, known: [Size?], at: Size, floor: Size) -> Verdi
 pub fn Roll.decide(self, at: Size) -> Verdict {
   require at < @memories.size
 
+  // No board serves a skipped floor, and no span ends at one.
+  claim if result is :serves(floor) { floor < @floor_count and not @skips.has(floor) }
+  claim if result is :ambiguous(span) | :disputed(span) {
+    span.is_empty() or ends_are_listed(self, span)
+  }
+
   // A new board takes a floor only if it's the one possibility, and nobody else remembers it.
   claim if @memories[at] is none and result is :serves(served) {
-    not @memories.has(served) and every floor: Int {
-      is_possible(self, @known_ranks(), at, floor) == (floor == served)
+    not @memories.has(served) and every rank: Int {
+      is_possible(self, @known_ranks(), at, rank) == (rank == rank_of(@skips, served))
     }
   }
 
-  // None takes a floor from a count that rules out a known neighbor's, wherever that one is.
-  claim if @memories[at] is none and not are_all_counted(self, @known_ranks()) {
+  // None takes a floor from a count that rules out a known neighbor's, wherever that one is, or in
+  // which any board remembers a skipped floor.
+  claim if @memories[at] is none and not may_teach(self) {
     result is :neighbors_conflict | :counts_conflict
   }
 
   // Otherwise it only waits if there are too many boards, no free possibility, or several.
-  claim (result is :counts_conflict) == (@memories[at] is none and @memories.size > @floor_count)
-  claim if result is :neighbors_conflict and are_all_counted(self, @known_ranks()) {
+  claim (result is :counts_conflict) == (@memories[at] is none and @memories.size > @rank_count())
+  claim if result is :neighbors_conflict and may_teach(self) {
     every floor: Size {
-      not is_possible(self, @known_ranks(), at, floor) or @memories.has(floor)
+      @skips.has(floor)
+        or not is_possible(self, @known_ranks(), at, rank_of(@skips, floor))
+        or @memories.has(floor)
     }
   }
 
   // Several possibilities are never called a conflict, even if other boards remember them all.
-  claim if result is :neighbors_conflict and are_all_counted(self, @known_ranks()) {
-    every floor: Int {
-      not is_possible(self, @known_ranks(), at, floor)
-        or not is_possible(self, @known_ranks(), at, floor + 1)
+  claim if result is :neighbors_conflict and may_teach(self) {
+    every rank: Int {
+      not is_possible(self, @known_ranks(), at, rank)
+        or not is_possible(self, @known_ranks(), at, rank + 1)
     }
   }
 
   claim if result is :ambiguous(span) {
-    span.low < span.high and every floor: Int {
-      (span.low <= floor <= span.high) == is_possible(self, @known_ranks(), at, floor)
+    span.low < span.high and every rank: Int {
+      has_rank(self, span, rank) == is_possible(self, @known_ranks(), at, rank)
     }
   }
 
   // A board with a memory serves that floor or none.
   claim if @memories[at] is some(floor) { result == :serves(floor) or result is :disputed(_) }
   claim if result is :disputed(_) { @memories[at] is not none }
-  claim if result is :serves(floor) { floor < @floor_count }
 
-  // When every landing has answered, no memory, however wrong, can lead a board astray.
-  claim if @memories.size == @floor_count and result is :serves(floor) { floor == at }
-  claim if @memories.size == @floor_count and result is :disputed(span) { span.is_only(at) }
-
-  // With too many, only a known board serves, and it leaves no floor below or above it bare.
-  claim if @memories.size > @floor_count and result is :serves(floor) {
-    at >= floor and @memories.size - 1 - at >= @floor_count - 1 - floor
+  // When the count is full, no memory, however wrong, can lead a board astray or stop one at home.
+  claim if @memories.size == @rank_count() and result is :serves(floor) {
+    rank_of(@skips, floor) == at
   }
 
-  claim if @memories.size > @floor_count and @memories[at] is some(floor) {
+  claim if @memories.size == @rank_count() and result is :disputed(span) {
+    span.low == span.high
+      and rank_of(@skips, span.low) == at
+      and not (@memories[at] is some(floor) and floor == span.low)
+  }
+
+  // With too many, only a known board serves, and it leaves no floor below or above it bare.
+  claim if @memories.size > @rank_count() and result is :serves(floor) {
+    at >= rank_of(@skips, floor)
+      and @memories.size - 1 - at >= @rank_count() - 1 - rank_of(@skips, floor)
+  }
+
+  claim if @memories.size > @rank_count() and @memories[at] is some(floor) {
     (result is :serves(_))
-      == (@known_ranks()[at] == floor and @fits_long_count(@known_ranks(), at, floor))
+      == (is_known(self, at, floor) and @fits_long_count(@known_ranks(), at, @skips.rank(floor)))
   }
 
   // One that isn't a known neighbor is placed by the counts and by those that are.
   claim if @memories[at] is some(floor) and not is_known(self, at, floor) {
-    every other: Int {
-      if is_possible(self, @known_ranks(), at, other) {
-        if result is :disputed(span) { span.has(other) } else { other == floor }
+    every rank: Int {
+      if is_possible(self, @known_ranks(), at, rank) {
+        if result is :disputed(span) {
+          not span.is_empty() and has_rank(self, span, rank)
+        } else {
+          rank == rank_of(@skips, floor)
+        }
       }
     }
   }
 
   // A known neighbor serves its floor whenever the counts and the others allow it.
   claim if @memories[at] is some(floor) and is_known(self, at, floor) {
-    if @fits_short_count(@known_ranks(), at, floor) {
+    if @fits_short_count(@known_ranks(), at, @skips.rank(floor)) {
       result == :serves(floor)
     } else {
       result is :serves(_) or result == :disputed(@counted_span(at))
     }
   }
 
+  proof skips.ranks_rise(@skips)
   known = @known_ranks()
   match @memories[at] {
     some(floor) => @decide_remembering(known, at, floor)
@@ -322,19 +386,13 @@ pub fn Roll.decide(self, at: Size) -> Verdict {
   }
 }
 
-// Whether the roll's boards could really be on these floors.
+// Whether the roll's boards could really be on these floors. A skipped one is an unlisted landing.
 pub spec fn is_layout(roll: Roll, actual: [Int]) -> Bool {
   actual.size == roll.memories.size
-    and every at in 0..actual.size { 0 <= actual[at] < roll.floor_count }
+    and every at in 0..actual.size {
+      0 <= actual[at] < roll.floor_count and not roll.skips.has(actual[at])
+    }
     and every at in 1..actual.size { actual[at - 1] < actual[at] }
-}
-
-proof fn floors_rise(actual: [Int], lower: Int, upper: Int) {
-  require 0 <= lower <= upper < actual.size
-  require every at in 1..actual.size { actual[at - 1] < actual[at] }
-  claim actual[upper] - actual[lower] >= upper - lower
-
-  if lower < upper { floors_rise(actual, lower, upper - 1) }
 }
 
 proof fn all_floors_rise(actual: [Int]) {
@@ -342,6 +400,21 @@ proof fn all_floors_rise(actual: [Int]) {
   claim every upper in 0..actual.size {
     every lower in 0..=upper { actual[upper] - actual[lower] >= upper - lower }
   }
+}
+
+// The ranks of a layout's floors leave room for every board.
+proof fn layout_has_room(roll: Roll, actual: [Int]) {
+  require is_layout(roll, actual)
+  claim every upper in 0..actual.size {
+    every lower in 0..=upper {
+      rank_of(roll.skips, actual[upper]) - rank_of(roll.skips, actual[lower]) >= upper - lower
+    }
+  }
+
+  claim every at in 0..actual.size { is_counted(roll, at, rank_of(roll.skips, actual[at])) }
+
+  skips.ranks_rise(roll.skips)
+  all_floors_rise(actual.map(floor => rank_of(roll.skips, floor)))
 }
 
 // However many landings are bypassed or out of reach, if the boards that remember a floor are on
@@ -354,8 +427,44 @@ pub proof fn never_the_wrong_floor(roll: Roll, actual: [Int], at: Size) {
 
   claim if roll.decide(at) is :serves(floor) { floor == actual[at] }
 
-  floors_rise(actual, 0, at)
-  floors_rise(actual, at, actual.size - 1)
+  layout_has_room(roll, actual)
+  skips.ranks_rise(roll.skips)
+}
+
+// Whether every floor that isn't skipped has one of the boards on it.
+spec fn only_skipped_are_missing(roll: Roll, actual: [Int]) -> Bool {
+  every floor in 0..roll.floor_count { roll.skips.has(floor) or actual.has(floor) }
+}
+
+// The board at `at` is then on the floor with that rank, and the count is full.
+proof fn ranks_are_filled(roll: Roll, actual: [Int], at: Int) {
+  require is_layout(roll, actual), only_skipped_are_missing(roll, actual), 0 <= at <= actual.size
+  claim rank_of(roll.skips, if at < actual.size { actual[at] } else { roll.floor_count }) <= at
+
+  spec floor = if at < actual.size { actual[at] } else { roll.floor_count }
+  all_floors_rise(actual)
+  if at > 0 {
+    ranks_are_filled(roll, actual, at - 1)
+    skips.rank_between(roll.skips, actual[at - 1], floor)
+  } else {
+    skips.rank_between(roll.skips, 0, floor)
+  }
+}
+
+// If exactly the skipped floors don't answer and no landing is unlisted, then whatever the boards
+// remember, none serves a wrong floor, and every one that's at home serves.
+pub proof fn true_skips_mislead_no_board(roll: Roll, actual: [Int], at: Size) {
+  require at < roll.memories.size, is_layout(roll, actual), only_skipped_are_missing(roll, actual)
+  claim if roll.decide(at) is :serves(floor) { floor == actual[at] }
+  claim if roll.memories[at] is some(floor) and floor == actual[at] {
+    roll.decide(at) == :serves(floor)
+  }
+
+  claim roll.memories.size == roll.rank_count()
+
+  ranks_are_filled(roll, actual, actual.size)
+  layout_has_room(roll, actual)
+  skips.ranks_rise(roll.skips)
 }
 
 // This holds whatever the boards remember.
@@ -365,36 +474,38 @@ pub proof fn no_floor_is_served_twice(roll: Roll, lower: Size, upper: Size) {
 
   if roll.decide(lower) is :serves(floor) and roll.decide(upper) == :serves(floor) {
     spec known = roll.known_ranks()
-    prove if is_possible(roll, known, lower, floor) and is_possible(roll, known, upper, floor) {
-      is_possible(roll, known, lower, floor - 1) or is_possible(roll, known, upper, floor + 1)
+    spec rank = rank_of(roll.skips, floor)
+    prove if is_possible(roll, known, lower, rank) and is_possible(roll, known, upper, rank) {
+      is_possible(roll, known, lower, rank - 1) or is_possible(roll, known, upper, rank + 1)
     }
   }
 }
 
 // With too many boards, any two in service have a board between them for each floor between theirs.
 pub proof fn a_long_count_skips_no_floor(roll: Roll, lower: Size, upper: Size) {
-  require lower < upper < roll.memories.size, roll.memories.size > roll.floor_count
+  require lower < upper < roll.memories.size, roll.memories.size > roll.rank_count()
   claim if roll.decide(lower) is :serves(low) and roll.decide(upper) is :serves(high) {
-    high - low <= upper - lower
+    rank_of(roll.skips, high) - rank_of(roll.skips, low) <= upper - lower
   }
 }
 
 // Otherwise, any two in service have a floor between theirs for each board between them. So
 // whatever they remember, the floors that are served could all be true at once.
 pub proof fn served_floors_leave_room(roll: Roll, lower: Size, upper: Size) {
-  require lower < upper < roll.memories.size, roll.memories.size <= roll.floor_count
+  require lower < upper < roll.memories.size, roll.memories.size <= roll.rank_count()
   claim if roll.decide(lower) is :serves(low) and roll.decide(upper) is :serves(high) {
-    high - low >= upper - lower
+    rank_of(roll.skips, high) - rank_of(roll.skips, low) >= upper - lower
   }
 
-  if roll.memories.size < roll.floor_count
+  if roll.memories.size < roll.rank_count()
       and roll.decide(lower) is :serves(low)
       and roll.decide(upper) is :serves(high) {
     spec known = roll.known_ranks()
     grounds_for_serving(roll, lower, low)
     grounds_for_serving(roll, upper, high)
     if known[lower] is none and known[upper] is none {
-      prove if high - low < upper - lower { has_room(roll, known, upper, low + (upper - lower)) }
+      spec least = rank_of(roll.skips, low) + (upper - lower)
+      prove if rank_of(roll.skips, high) < least { has_room(roll, known, upper, least) }
     }
   }
 }
@@ -402,12 +513,13 @@ pub proof fn served_floors_leave_room(roll: Roll, lower: Size, upper: Size) {
 // In a short count, a board serves as a known neighbor that no other contradicts, or else because
 // it has just one possibility.
 proof fn grounds_for_serving(roll: Roll, at: Size, floor: Size) {
-  require at < roll.memories.size < roll.floor_count, roll.decide(at) == :serves(floor)
+  require at < roll.memories.size < roll.rank_count(), roll.decide(at) == :serves(floor)
   claim if roll.known_ranks()[at] is some(remembered) {
-    remembered == floor and roll.fits_short_count(roll.known_ranks(), at, floor)
+    remembered == rank_of(roll.skips, floor)
+      and roll.fits_short_count(roll.known_ranks(), at, remembered)
   } else {
     every other: Int {
-      is_possible(roll, roll.known_ranks(), at, other) == (other == floor)
+      is_possible(roll, roll.known_ranks(), at, other) == (other == rank_of(roll.skips, floor))
     }
   }
 }
@@ -441,41 +553,64 @@ pub proof fn a_board_at_home_is_trusted(roll: Roll, actual: [Int], at: Size, flo
   claim is_suspect(roll, at, floor)
     or (is_known(roll, at, floor) and roll.decide(at) == :serves(floor))
 
-  floors_rise(actual, 0, at)
-  floors_rise(actual, at, actual.size - 1)
+  all_floors_rise(actual)
+  layout_has_room(roll, actual)
   rising_memories_are_in_order(roll.memories, at, floor)
 }
 
-// Unlisted landings with new boards stop no other board. `places` has each floor's position in the
+// Unlisted landings with new boards stop no other board. `places` has each rank's position in the
 // roll.
 pub proof fn an_unlisted_landing_stops_no_other(roll: Roll, places: [Int], at: Size, floor: Size) {
   require at < roll.memories.size, roll.memories[at] == floor
-  require places.size == roll.floor_count, roll.floor_count < roll.memories.size
+  require places.size == roll.rank_count(), roll.rank_count() < roll.memories.size
   require every place in places { 0 <= place < roll.memories.size }
   require every home in 1..places.size { places[home - 1] < places[home] }
   require every other, memory in roll.memories {
-    if memory is some(home) { home < places.size and places[home] == other }
+    if memory is some(home) {
+      not roll.skips.has(home)
+        and rank_of(roll.skips, home) < places.size
+        and places[rank_of(roll.skips, home)] == other
+    }
   }
 
   claim roll.decide(at) == :serves(floor)
 
   all_floors_rise(places)
+  skips.ranks_rise(roll.skips)
   rising_memories_are_in_order(roll.memories, at, floor)
 }
 
-// When every landing answers, swapped boards and second-hand copies of boards that are at home
+// When the count is full, swapped boards and second-hand copies of boards that are at home
 // don't keep a new board from its floor.
 pub proof fn swaps_and_copies_stop_no_new_board(roll: Roll, at: Size) {
-  require at < roll.memories.size, roll.memories[at] is none, roll.memories.size == roll.floor_count
+  require at < roll.memories.size,
+    roll.memories[at] is none,
+    roll.memories.size == roll.rank_count()
   require every other, memory in roll.memories {
     if memory is some(floor) {
-      floor < roll.floor_count
-        and roll.memories[floor] is some(there)
-        and (there == other or there == floor)
+      not roll.skips.has(floor)
+        and rank_of(roll.skips, floor) < roll.memories.size
+        and roll.memories[rank_of(roll.skips, floor)] is some(there)
+        and (rank_of(roll.skips, there) == other or there == floor)
     }
   }
 
-  claim roll.decide(at) == :serves(at)
+  claim roll.decide(at) is :serves(floor) and rank_of(roll.skips, floor) == at
+
+  skips.ranks_rise(roll.skips)
+  spec known = roll.known_ranks()
+  prove every other, neighbor in known {
+    if neighbor is some(rank) { rank == other }
+  }
+
+  prove not remembers_a_skip(roll)
+  prove is_possible(roll, known, at, at)
+  prove every memory in roll.memories {
+    if memory is some(floor) { rank_of(roll.skips, floor) != at }
+  }
+
+  spec own = roll.skips.floor_at(at)
+  prove own < roll.floor_count and not roll.memories.has(Size(own))
 }
 
 // Whether every known neighbor is on the floor that it remembers. Other boards may remember
@@ -490,17 +625,18 @@ pub spec fn known_are_at_home(roll: Roll, actual: [Int]) -> Bool {
 // place while a landing is missing.
 pub proof fn the_true_floor_is_never_ruled_out(roll: Roll, actual: [Int], at: Size) {
   require at < roll.memories.size, is_layout(roll, actual)
-  require known_are_at_home(roll, actual) or roll.memories.size == roll.floor_count
+  require known_are_at_home(roll, actual) or roll.memories.size == roll.rank_count()
 
   claim roll.counted_span(at).has(actual[at])
   claim if roll.decide(at) is :serves(floor) { floor == actual[at] }
   claim if roll.decide(at) is :ambiguous(span) | :disputed(span) { span.has(actual[at]) }
 
-  all_floors_rise(actual)
-  if roll.memories.size != roll.floor_count {
+  layout_has_room(roll, actual)
+  skips.ranks_rise(roll.skips)
+  if roll.memories.size != roll.rank_count() {
     spec known = roll.known_ranks()
 
-    prove is_possible(roll, known, at, actual[at])
+    prove is_possible(roll, known, at, rank_of(roll.skips, actual[at]))
   }
 }
 
@@ -527,7 +663,7 @@ pub proof fn a_shuffle_misleads_no_board(roll: Roll, homes: [Size?], at: Size, f
   require memories_rise(homes), is_shuffle(roll.memories, homes)
 
   claim if is_known(roll, at, floor) { homes[at] == floor }
-  claim if roll.memories.size > roll.floor_count and roll.decide(at) is :serves(_) {
+  claim if roll.memories.size > roll.rank_count() and roll.decide(at) is :serves(_) {
     homes[at] == floor
   }
 

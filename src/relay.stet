@@ -204,6 +204,15 @@ fn Chain.outlook(self) -> Outlook {
     }
   }
 
+  // The count has just the skips that its own controller sent.
+  claim if result is :agreed(census) {
+    if @nodes[0].role is :skipping_controller(_, sent) {
+      census.skips == sent
+    } else {
+      census.skips.is_empty()
+    }
+  }
+
   (floor_count, skips) = match @nodes[0].role {
     :controller(count) => (count, Skips {})
     :skipping_controller(count, skipped) => (count, skipped)

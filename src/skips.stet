@@ -18,17 +18,93 @@ pub fn Skips.of(floors: [Size]) -> Skips {
 pub fn Skips.is_empty(self) -> Bool { @floors.is_empty() }
 pub fn Skips.has(self, floor: Int) -> Bool { @floors.any(skipped => skipped == floor) }
 
-// Returns how many of the floors below this one aren't skipped.
+// How many of the floors below this one aren't skipped.
+pub spec fn rank_of(skips: Skips, floor: Int) -> Int {
+  opaque
+
+  claim 0 <= result <= max(floor, 0)
+
+  if floor <= 0 { return 0 }
+  rank_of(skips, floor - 1) + if skips.has(floor - 1) { 0 } else { 1 }
+}
+
 pub fn Skips.rank(self, floor: Size) -> Size {
-  Size(floor - @floors.partition_point(skipped => skipped < floor))
+  claim never panics
+  claim result == rank_of(self, floor)
+
+  below = @floors.partition_point(skipped => skipped < floor)
+  proof rank_past_skips(self, floor, below)
+  Size(floor - below)
 }
 
 // Returns the floor that has this rank and isn't skipped.
-pub fn Skips.floor_at(self, rank: Size) -> Size {
-  var floor = rank
-  for skipped in @floors {
-    if skipped <= floor { floor += 1 }
+pub fn Skips.floor_at(self, rank: Size) -> Int {
+  claim never panics
+  claim result >= 0 and not @has(result) and rank_of(self, result) == rank
+
+  var below = 0
+  while below < @floors.size and @floors[below] <= rank + below {
+    invariant 0 <= below <= @floors.size and (below == 0 or @floors[below - 1] < rank + below)
+
+    below += 1
   }
 
-  floor
+  proof skips_ascend(self)
+  proof rank_past_skips(self, rank + below, below)
+  rank + below
+}
+
+proof fn skips_ascend(skips: Skips) {
+  claim every upper in 0..skips.floors.size {
+    every lower in 0..upper { skips.floors[lower] < skips.floors[upper] }
+  }
+}
+
+// A floor with just the first few skips below it has moved down by that many.
+proof fn rank_past_skips(skips: Skips, floor: Int, below: Int) {
+  require 0 <= floor, 0 <= below <= skips.floors.size
+  require below == 0 or skips.floors[below - 1] < floor
+  require below == skips.floors.size or skips.floors[below] >= floor
+  claim rank_of(skips, floor) == floor - below by { unfold rank_of(skips, floor) }
+
+  skips_ascend(skips)
+  if floor > 0 {
+    if below > 0 and skips.floors[below - 1] == floor - 1 {
+      rank_past_skips(skips, floor - 1, below - 1)
+    } else {
+      rank_past_skips(skips, floor - 1, below)
+    }
+  }
+}
+
+// A rank goes up just by passing floors that aren't skipped.
+pub proof fn rank_between(skips: Skips, low: Int, high: Int) {
+  require 0 <= low <= high
+  claim rank_of(skips, low) <= rank_of(skips, high) by { unfold rank_of(skips, high) }
+  claim if low < high and not skips.has(low) { rank_of(skips, low) < rank_of(skips, high) } by {
+    unfold rank_of(skips, high)
+  }
+
+  claim if every floor in low + 1..high { skips.has(floor) } {
+    rank_of(skips, high) <= rank_of(skips, low) + Int(not skips.has(low))
+  } by {
+    unfold rank_of(skips, high)
+  }
+
+  if low < high { rank_between(skips, low, high - 1) }
+}
+
+// The floors that aren't skipped are in the same order as their ranks.
+pub proof fn ranks_rise(skips: Skips) {
+  claim every low: Int, high: Int {
+    if 0 <= low < high and not skips.has(low) { rank_of(skips, low) < rank_of(skips, high) }
+  } by {
+    rank_between(skips, low, high)
+  }
+
+  claim every low: Int, high: Int {
+    if 0 <= low <= high { rank_of(skips, low) <= rank_of(skips, high) }
+  } by {
+    rank_between(skips, low, high)
+  }
 }
