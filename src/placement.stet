@@ -125,7 +125,6 @@ fn Roll.floors_at(self, ranks: Span) -> Span {
       and rank_of(@skips, result.high) == ranks.high
   }
 
-  proof skips.ranks_rise(@skips)
   if ranks.is_empty() { return ranks }
   Span { low: @skips.floor_at(Size(ranks.low)), high: @skips.floor_at(Size(ranks.high)) }
 }
@@ -414,7 +413,6 @@ proof fn layout_has_room(roll: Roll, actual: [Int]) {
   claim every at in 0..actual.size { is_counted(roll, at, rank_of(roll.skips, actual[at])) }
 
   skips.ranks_rise(roll.skips)
-  all_floors_rise(actual.map(floor => rank_of(roll.skips, floor)))
 }
 
 // However many landings are bypassed or out of reach, if the boards that remember a floor are on
@@ -441,14 +439,8 @@ proof fn ranks_are_filled(roll: Roll, actual: [Int], at: Int) {
   require is_layout(roll, actual), only_skipped_are_missing(roll, actual), 0 <= at <= actual.size
   claim rank_of(roll.skips, if at < actual.size { actual[at] } else { roll.floor_count }) <= at
 
-  spec floor = if at < actual.size { actual[at] } else { roll.floor_count }
   all_floors_rise(actual)
-  if at > 0 {
-    ranks_are_filled(roll, actual, at - 1)
-    skips.rank_between(roll.skips, actual[at - 1], floor)
-  } else {
-    skips.rank_between(roll.skips, 0, floor)
-  }
+  if at > 0 { ranks_are_filled(roll, actual, at - 1) }
 }
 
 // If exactly the skipped floors don't answer and no landing is unlisted, then whatever the boards

@@ -43,21 +43,10 @@ pub fn Skips.floor_at(self, rank: Size) -> Int {
   claim result >= 0 and not @has(result) and rank_of(self, result) == rank
 
   var below = 0
-  while below < @floors.size and @floors[below] <= rank + below {
-    invariant 0 <= below <= @floors.size and (below == 0 or @floors[below - 1] < rank + below)
+  while below < @floors.size and @floors[below] <= rank + below { below += 1 }
 
-    below += 1
-  }
-
-  proof skips_ascend(self)
   proof rank_past_skips(self, rank + below, below)
   rank + below
-}
-
-proof fn skips_ascend(skips: Skips) {
-  claim every upper in 0..skips.floors.size {
-    every lower in 0..upper { skips.floors[lower] < skips.floors[upper] }
-  }
 }
 
 // A floor with just the first few skips below it has moved down by that many.
@@ -65,9 +54,8 @@ proof fn rank_past_skips(skips: Skips, floor: Int, below: Int) {
   require 0 <= floor, 0 <= below <= skips.floors.size
   require below == 0 or skips.floors[below - 1] < floor
   require below == skips.floors.size or skips.floors[below] >= floor
-  claim rank_of(skips, floor) == floor - below by { unfold rank_of(skips, floor) }
+  claim rank_of(skips, floor) == floor - below
 
-  skips_ascend(skips)
   if floor > 0 {
     if below > 0 and skips.floors[below - 1] == floor - 1 {
       rank_past_skips(skips, floor - 1, below - 1)
@@ -77,34 +65,13 @@ proof fn rank_past_skips(skips: Skips, floor: Int, below: Int) {
   }
 }
 
-// A rank goes up just by passing floors that aren't skipped.
-pub proof fn rank_between(skips: Skips, low: Int, high: Int) {
-  require 0 <= low <= high
-  claim rank_of(skips, low) <= rank_of(skips, high) by { unfold rank_of(skips, high) }
-  claim if low < high and not skips.has(low) { rank_of(skips, low) < rank_of(skips, high) } by {
-    unfold rank_of(skips, high)
-  }
-
-  claim if every floor in low + 1..high { skips.has(floor) } {
-    rank_of(skips, high) <= rank_of(skips, low) + Int(not skips.has(low))
-  } by {
-    unfold rank_of(skips, high)
-  }
-
-  if low < high { rank_between(skips, low, high - 1) }
-}
-
 // The floors that aren't skipped are in the same order as their ranks.
 pub proof fn ranks_rise(skips: Skips) {
   claim every low: Int, high: Int {
     if 0 <= low < high and not skips.has(low) { rank_of(skips, low) < rank_of(skips, high) }
-  } by {
-    rank_between(skips, low, high)
   }
 
   claim every low: Int, high: Int {
     if 0 <= low <= high { rank_of(skips, low) <= rank_of(skips, high) }
-  } by {
-    rank_between(skips, low, high)
   }
 }
