@@ -18,3 +18,16 @@ grep -q '^40  *#327  *in service' out
 grep -q '^81 to 99  *?  *unreachable, condition unknown' out
 grep -qF 'Swapped: boards #313 and #170, which belong on floors 150 and 7.' out
 grep -qF 'Inspect the cable between floor 80 and floor 100.' out
+
+# With every third landing bypassed and skipped, new boards learn all the other floors.
+{
+  echo "floors $(seq -s ' ' 163)"
+  printf 'noise 30\nreplace *\n'
+  printf 'bypass %s\n' $(seq 1 3 163)
+  echo "skip $(seq -s ' ' 1 3 163)"
+  echo 'flicker 100'
+} > skips
+
+"$PROGRAM" skips > out
+[ "$(awk '$1 % 3 != 1 && $2 == "#" 163 + $1 && /in service/' out | wc -l)" -eq 108 ]
+[ "$(awk '$1 % 3 == 1 && $2 == "-" && $3 == "skipped"' out | wc -l)" -eq 55 ]
