@@ -43,6 +43,7 @@ A scenario has one step on each line, and `#` starts a comment. Time passes only
 | `bypass 1` | A board is taken out, and its two cables are joined |
 | `unlisted M above G` | A landing that isn't in the floor list is wired in, with a new board. `below` works too |
 | `cut above 1`, `mend below 2` | A cable breaks or is mended. The one above the top floor is the return cable |
+| `skip 1 3`, `unskip 1 3` | The controller is told that no board answers from these floors, or that's taken back. Either restarts it |
 | `noise 20` | From now on, this percentage of frames is lost or damaged |
 | `wait 10` | Ten ticks pass. A frame crosses one cable in a tick |
 | `flicker 100` | A hundred ticks pass on bad power, with boards and the controller rebooting at random |
@@ -51,17 +52,42 @@ A scenario has one step on each line, and `#` starts a comment. Time passes only
 A shaft of 163 floors settles in a few seconds, and one of 400 in under a minute. Twelve floors still
 settle with 80% noise.
 
+## Skipping a floor
+A replacement beside a bypassed landing can't tell which of the two floors it's on. Skip the bypassed floor,
+and the boards are judged as if the list didn't have it. A skip outlasts reboots, so unskip the floor when it
+gets a board again. At least one floor has to be left. After `floors G 1 2`, `bypass 1`, `replace 2` and
+`skip 1`, the shaft is sound:
+
+```
+Report 1, at tick 38
+Floor  Board  State
+2      #4     in service
+1      -      skipped
+G      #1     in service
+The loop is closed, and every floor that isn't skipped is in service.
+```
+
+A board that remembers a skipped floor serves nothing, and every new board waits. Unskip that floor if the
+board is on it, or else wipe the board.
+
+**No count can catch every wrong skip.** After `bypass 1`, `replace 2` and `skip 2`, the new board on floor 2
+learns floor 1, and the report finds the shaft sound. So check which landing is bypassed before you skip it.
+To put it right, correct the skips first, with `unskip 2` and `skip 1`, and then `wipe 2`. Taking back the
+skip isn't enough, since the board keeps the floor that it learned. If other boards were new, wipe each one
+that the report then names.
+
 ## When a button can call the wrong floor
 It takes two of these three faults at the same time:
-- A landing that isn't in the floor list is wired into the loop.
-- A landing doesn't answer, because it's bypassed, its board is dead or it's between two breaks. Very heavy
-  noise can act as a break.
+- A landing that isn't in the floor list is wired into the loop, or a board answers from a skipped floor.
+  Both are called unlisted here.
+- A landing that isn't skipped doesn't answer, because it's bypassed, its board is dead or it's between two
+  breaks. Very heavy noise can act as a break.
 - A board remembers a floor that it isn't on, because it was moved or is second-hand.
 
 Any one of them alone gives no wrong floor, and nor does a single break. Two together can look like a
 milder fault, or like none, so the report may show the wrong floor as in service. A new board that learns a
-wrong floor keeps it. Once every landing answers and none is unlisted, the report names each board with a
-wrong floor, and you can put it back or wipe it.
+wrong floor keeps it. Once every landing answers or is skipped, and none is unlisted, the report names each
+board with a wrong floor, and you can put it back or wipe it.
 
 ## How it works
 On every tick, each node tells each neighbor which nodes are behind it and what they remember
@@ -71,17 +97,25 @@ replacement together.
 
 Each board then decides for itself (src/board.stet, src/placement.stet). Its counts from the bottom and
 the top, and its distance from each board whose floor is known (src/neighbors.stet), all limit the floors
-that it can be on. The report is made from what the controller hears, and never from the simulator's
+that it can be on. The controller sends its skips with its own entry, and the boards count past those floors
+(src/skips.stet). The report is made from what the controller hears, and never from the simulator's
 knowledge. NOTES.md has the rules that the spec left open.
 
 ## What's proved
 These hold for any one count, of any size. Those about the report suppose that each board's verdict was
-made from that count.
+made from that count. Wherever floors are counted or given for a board, skipped ones are left out.
+
+**Skipped floors**
+- No board serves or learns a floor that's skipped in its count. A board that remembers one is never a known
+  neighbor, and no new board takes a floor from a count that it's in.
+- If exactly the skipped floors don't answer, and no landing is unlisted, no board serves a wrong floor,
+  whatever the boards remember, and every board at home serves.
 
 **Taking a floor**
 - A new board takes a floor just when the counts and the known neighbors leave exactly one, and no
   other board remembers it. If they leave several, it's told exactly which.
-- They leave none for any new board while a known neighbor remembers a floor that the counts rule out.
+- They leave none for any new board while a known neighbor remembers a floor that the counts rule out, or
+  any board remembers a skipped one.
 - With more boards than floors, a new board is unassigned.
 - With as many boards as floors, a board is given the floor at its count or none, whatever any of them
   remembers. If the only boards out of place are swapped pairs and second-hand copies of boards that are
@@ -118,7 +152,8 @@ made from that count.
   is only possibly swapped.
 - There's a stretch to inspect just when the count has an opening, and it ends at the node on each side.
   No floor that's in service is among the unreachable ones.
-- A floor is called bypassed just when it isn't unreachable and no board's row allows it.
+- A floor is called bypassed just when it isn't skipped or unreachable and no board's row allows it.
+  A skipped floor is picked for a row of its own just when it isn't unreachable.
 - If the known neighbors are on their floors, and none is unlisted, each board's true floor is among those
   given for it. Every floor inside the opening is then unreachable, and neither bypassed nor in service.
 
@@ -135,6 +170,9 @@ made from that count.
   its real floor on every tick, and check that a repaired shaft recovers. Once any mix of faults has
   settled, the controller's count is compared with the real shaft, and each board's verdict with the one
   that this count gives it.
+- That a skip reaches the boards, outlasts reboots and never gets into a count that began without it.
+  Generated runs bypass, skip and refit landings at any moment, and check every board on every tick.
+- That a board which remembers a skipped floor is named, and that a swap with it is noticed.
 - That the rows are narrow enough for a bypassed floor to be found.
 - That a swap is caught when one of the two boards is out of reach, and that swapped boards are named even
   if their floors are in doubt.
@@ -152,4 +190,5 @@ made from that count.
   64-bit digests, so both guard against accidents and not against attackers.
 
 The proofs cover calls that return. Indexes and arithmetic that the compiler can't prove safe are checked
-at run time, and so are that a loop has one controller and that a board is in its own count.
+at run time, and so are that a loop has one controller, that its skips are in order and that a board is in
+its own count.
