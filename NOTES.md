@@ -1,12 +1,12 @@
 # Notes
 
 ## Open questions about the spec
-The ticket on skipped floors leaves two things open. This is what the program does for now.
-- How should a row of three or more floors show one that's skipped between them? It names just its two ends,
-  as in "one of 1 to 4" with 2 skipped. The skipped floor isn't one of them, and has its own row.
-- Can a board that remembers a skipped floor be the "nearest board behind it that's in order", from which one
-  beside an opening is measured? It isn't, since that floor says nothing about its place. It does count as
-  the last remembering board before an opening.
+- **How should the site log show an unreachable floor?** The ticket on the log says that a floor which isn't
+  in service goes down as faulty. But rule 6 says that boards between two breaks are never called working or
+  faulty, and SPEC.md that their condition is unknown. The rule is kept, so the floors in the table's
+  "unreachable" row are on neither line. After `floors G 1 2 3 4`, `cut above G` and `cut below 4`, the log
+  says `Working (2): G, 4` and `Faulty (0): none`. The same goes for a dead board, which looks like two
+  breaks. A third line, such as `Unreachable (3): 1 to 3`, would keep the rule and get them into the log.
 
 ## Rules that must always hold
 1. A new board never guesses. It takes a floor only when the counts and its known neighbors leave
@@ -60,6 +60,14 @@ The ticket on skipped floors leaves two things open. This is what the program do
     rule 12, it leaves no floor for any new board.
 18. In a count where exactly the skipped floors don't answer, and no landing is unlisted, no board serves a
     wrong floor, whatever the boards remember, and every board at home serves.
+19. A row of three or more floors names just its two ends, as in "one of 1 to 4" with 2 skipped. The skipped
+    floor isn't one of them, and has its own row.
+20. A board beside an opening isn't measured from one that remembers a skipped floor, since that floor says
+    nothing about its place. Such a board does count as the last remembering one before an opening.
+21. The site log calls a floor working exactly when the table shows it in service, and never lists a floor
+    twice. It calls every other floor faulty, unless that's skipped or, by rule 6, unreachable.
+22. The table, the lines under it, the ticks and the exit code are the same with `--log` as without. The
+    option only adds its two lines, to the end of each report whose count settled.
 
 ## Other rules that a user would notice
 - Where the table shows a single floor for each of two boards, they're called swapped exactly when each
@@ -99,6 +107,7 @@ The ticket on skipped floors leaves two things open. This is what the program do
 - The unreachable floors are found on the whole list, since a skipped floor may hold a dead board.
 - Each skipped floor that isn't among them has a row, just below the lowest row that starts at a higher
   floor, or else at the top. A `?` or a break starts at no floor.
+- A floor in the unreachable row is on neither line of the site log, even if a board's row allows it too.
 - A count is short or contradictory by the floors that aren't skipped, and its line says how many are.
 - `skip` and `unskip` restart the controller, even if they change nothing. Naming no floor, naming one that
   isn't in the floor list, or leaving every floor skipped is a wrong scenario.
