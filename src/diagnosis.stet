@@ -136,6 +136,25 @@ pub fn skipped_floors(census: Census) -> List<Size> {
   census.skips.floors.filter(floor => not open.unreachable.has(floor))
 }
 
+// Returns the floors that are in service, from the bottom up.
+pub fn working_floors(census: Census) -> List<Int> {
+  List.filled_by(census.floor_count, floor => floor).filter(floor => is_served(census, floor))
+}
+
+// Returns the floors that aren't in service, from the bottom up, apart from those that are skipped
+// or out of reach. A board between two breaks may well be sound, so it's never called faulty.
+pub fn faulty_floors(census: Census) -> List<Int> {
+  unreachable = opening(census)?.unreachable
+  List
+    .filled_by(census.floor_count, floor => floor)
+    .filter(floor => not is_served(census, floor) and not census.skips.has(floor))
+    .filter(floor => not (unreachable is some(span) and span.has(floor)))
+}
+
+fn is_served(census: Census, floor: Int) -> Bool {
+  census.boards.any(board => board.landing.status is :decided(:serves(served)) and served == floor)
+}
+
 // `actual` has the floors that the boards in reach are really on. A single floor that's given for a
 // board, as at either end of the stretch to inspect, is the right one.
 pub proof fn whereabouts_are_true(census: Census, actual: [Int], at: Size) {

@@ -105,3 +105,45 @@ test "a bypass is found between boards that know their floors" {
   expect bypassed_floors(census) == [2]
   expect not is_sound(census)
 }
+
+fn working_and_faulty(edit shaft: Shaft) -> (List<Int>, List<Int>) {
+  census = settled(edit shaft)
+  (working_floors(census), faulty_floors(census))
+}
+
+test "floors whose boards are swapped or taken out are faulty, and the rest are working" {
+  var shaft = Shaft.new(floors, 1)
+  expect working_and_faulty(edit shaft) == ([0, 1, 2, 3, 4], [])
+  shaft.swap(0, 2)
+  expect working_and_faulty(edit shaft) == ([1, 3, 4], [0, 2])
+  shaft.bypass(4)
+  expect working_and_faulty(edit shaft) == ([1, 3], [0, 2, 4])
+}
+
+test "both floors of an ambiguous board are faulty, until the bypassed one is skipped" {
+  var shaft = Shaft.new(floors, 1)
+  shaft.bypass(1)
+  shaft.fit(2, none)
+  expect working_and_faulty(edit shaft) == ([0, 3, 4], [1, 2])
+  shaft.set_skips(Skips.of([1]))
+  expect working_and_faulty(edit shaft) == ([0, 2, 3, 4], [])
+}
+
+test "a floor between two breaks is neither working nor faulty" {
+  lower = each(0..=floors)
+  upper = each(lower..=floors)
+  var shaft = Shaft.new(floors, 1)
+  if each(true, false) { _ = settled(edit shaft) }
+  shaft.set_cut(lower, true)
+  shaft.set_cut(upper, true)
+  reached = List.filled_by(floors, floor => floor).filter(floor => floor < lower or floor >= upper)
+  expect working_and_faulty(edit shaft) == (reached, [])
+}
+
+test "a floor that may be out of reach isn't faulty, even if a board in reach may be on it" {
+  var shaft = Shaft.new(floors, 1)
+  shaft.swap(1, 3)
+  shaft.kill(3)
+  expect whereabouts(settled(edit shaft), 2) == Span { low: 2, high: 3 }
+  expect working_and_faulty(edit shaft) == ([0, 4], [1, 2])
+}
