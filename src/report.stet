@@ -191,3 +191,32 @@ fn one_of(floors: Span?, skips: Skips, names: [Text]) -> Text {
     else => "one of {all_of(span, names)}"
   }
 }
+
+// Returns the two lines for the mechanic's site log.
+pub fn site_log(census: Census, names: [Text]) -> Text {
+  log_line("Working", diagnosis.working_floors(census), names)
+    + log_line("Faulty", diagnosis.faulty_floors(census), names)
+}
+
+fn log_line(label: Str, floors: [Int], names: [Text]) -> Text {
+  parts = runs(floors).map(run => {
+    if run.high - run.low == 1 { "{names[run.low]}, {names[run.high]}" } else { all_of(run, names) }
+  })
+
+  listing: Text = if parts.is_empty() { "none" } else { parts.join(", ") }
+  "{label} ({floors.size}): {listing}\n"
+}
+
+// Groups ascending floors into runs that follow each other in the floor list.
+fn runs(floors: [Int]) -> List<Span> {
+  var runs = List<Span>()
+  for floor in floors {
+    if edit runs.last() is some(run) and run.high + 1 == floor {
+      run.high = floor
+    } else {
+      runs.push(Span { low: floor, high: floor })
+    }
+  }
+
+  runs
+}

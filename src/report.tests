@@ -582,3 +582,66 @@ test "with true skips, the report still sends the mechanic to every break and hi
   site.expect_stretch(page)
   site.expect_unreachable(page)
 }
+
+test "a line of the log counts its floors, and gives three or more in a row as their ends" {
+  expect log_line("Faulty", [], names) == "Faulty (0): none\n"
+  expect log_line("Faulty", [2], names) == "Faulty (1): 1\n"
+  expect log_line("Faulty", [0, 1], names) == "Faulty (2): B, G\n"
+  expect log_line("Faulty", [0, 2, 4], names) == "Faulty (3): B, 1, 3\n"
+  expect log_line("Working", [0, 1, 3, 4], names) == "Working (4): B, G, 2, 3\n"
+  expect log_line("Working", [0, 1, 2, 4], names) == "Working (4): B to 1, 3\n"
+  expect log_line("Working", [0, 2, 3, 4], names) == "Working (4): B, 1 to 3\n"
+  expect log_line("Working", [0, 1, 2, 3, 4], names) == "Working (5): B to 3\n"
+}
+
+// Reads a line of the site log back into its floors, and checks the number that it gives.
+fn floors_logged(line: Str, label: Str) -> List<Text> {
+  (heading, some(listing)) = line.cut_text(": ") else panic("a line of the log has a heading")
+  var floors = List<Text>()
+  if listing != "none" {
+    for part in listing.split_text(", ") { floors.append(floors_in(part)) }
+  }
+
+  expect heading == "{label} ({floors.size})"
+  floors
+}
+
+// Returns the floors in the table's rows that have this state.
+fn floors_with_state(page: Str, state: Str) -> List<Text> {
+  page.lines().filter(line => line.ends_with("  {state}")).flat_map(row => floors_in(row))
+}
+
+type Skipped = List<Place> where it.size <= 2
+
+test "whatever is wrong, the log has the floors that a mechanic would pick out of the table" (
+  bypassed: Skipped,
+  wrongly_skipped: Place?,
+  troubles: Troubles,
+  is_running: Bool,
+  noise: Noise,
+) {
+  var shaft = Shaft.new(names.size, 1), skipped = List<Size>()
+  shaft.noise = noise
+  if is_running { _ = shaft.settle() }
+  for place in bypassed {
+    shaft.bypass(place)
+    skipped.push(place)
+  }
+
+  if wrongly_skipped is some(floor) { skipped.push(floor) }
+  shaft.set_skips(Skips.of(skipped))
+  for trouble in troubles { shaft.suffer(trouble) }
+  census = shaft.settle() else panic("a loop with this little noise settles")
+
+  page = text(census, names)
+  in_service = floors_with_state(page, "in service")
+  left_out =
+    floors_with_state(page, "skipped") + floors_with_state(page, "unreachable, condition unknown")
+
+  [working, faulty] = site_log(census, names).lines() else panic("the log has two lines")
+  expect floors_logged(working, "Working") == names.filter(name => in_service.has(name))
+  expect floors_logged(working, "Working").size == in_service.size
+  expect floors_logged(working, "Working").all(name => not left_out.has(name))
+  expect floors_logged(faulty, "Faulty")
+    == names.filter(name => not in_service.has(name) and not left_out.has(name))
+}
