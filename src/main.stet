@@ -1,4 +1,4 @@
-// landings [SCENARIO] [--seed N]
+// landings [SCENARIO] [--seed N] [--log]
 //
 // Exits with 0 if the last report finds the shaft sound, 1 if it needs a mechanic, 2 if the
 // scenario or the command line is wrong, and 3 if output was lost.
@@ -12,6 +12,7 @@ import ./scenario
 data Options {
   scenario: cli.File?,  // standard input is read if there's none
   seed: Int = 1,        // chooses the noise and the random reboots
+  log: Bool,            // ends each report with the working and the faulty floors, for the site log
 }
 
 Options is cli.Cli { scenario as "SCENARIO", seed as "--seed N" }
@@ -34,7 +35,7 @@ fn main() -> u8 {
     return report_error(2, "line {mistake.line_number}: {mistake.message}")
   }
 
-  io.with_stdout(print => print(outcome.reports.join("\n"))) catch e {
+  io.with_stdout(print => print(outcome.printout(options.log))) catch e {
     return report_error(3, "the output is incomplete: {e.text()}")
   }
 

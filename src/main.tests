@@ -569,3 +569,225 @@ test "a step that changes no skip still restarts the controller" with scenarios 
     expect restarted.stdout != idle.stdout  // Its second report takes more ticks.
   })
 }
+
+fn expect_log(scenario: Str, exit_code: u8, report: Str) {
+  expect run_command("--log", input: scenario) == CommandResult { exit_code, stdout: report }
+}
+
+test "a sound shaft gets the lines for the log too" with scenarios {
+  report = """
+    Report 1, at tick 45
+    Floor  Board  State
+    3      #4     in service
+    2      #5     in service
+    1      #2     in service
+    G      #1     in service
+    The loop is closed, and every floor is in service.
+    Working (4): G to 3
+    Faulty (0): none
+
+    """
+
+  with_tool(() => expect_log("floors G 1 2 3\nreplace 2\n", 0, report))
+}
+
+test "the log calls swapped boards' floors faulty" with scenarios {
+  report = """
+    Report 1, at tick 79
+    Floor  Board  State
+    5      #7     in service
+    4      #4     out of service: remembers floor 2
+    3      #5     in service
+    2      #6     out of service: remembers floor 4
+    1      #3     in service
+                  -- break --
+    G      #2     in service
+    B      #1     in service
+    Swapped: boards #6 and #4, which belong on floors 4 and 2.
+    Inspect the cable between floor G and floor 1.
+    Working (5): B to 1, 3, 5
+    Faulty (2): 2, 4
+
+    """
+
+  with_tool(() => expect_log("floors B G 1 2 3 4 5\nswap 2 4\ncut above G\n", 1, report))
+}
+
+test "each report gets its own log, which leaves out a skipped floor" with scenarios {
+  report = """
+    Report 1, at tick 48
+    Floor   Board  State
+    5       #6     in service
+    4       #5     in service
+    3       #4     in service
+    1 or 2  #7     unassigned: its floor is ambiguous
+    G       #1     in service
+    Short count: 5 boards answered for a list of 6 floors.
+    Working (4): G, 3 to 5
+    Faulty (2): 1, 2
+
+    Report 2, at tick 96
+    Floor  Board  State
+    5      #6     in service
+    4      #5     in service
+    3      #4     in service
+    2      #7     in service
+    1      -      skipped
+    G      #1     in service
+    The loop is closed, and every floor that isn't skipped is in service.
+    Working (5): G, 2 to 5
+    Faulty (0): none
+
+    """
+
+  with_tool(
+    () => expect_log("floors G 1 2 3 4 5\nbypass 1\nreplace 2\nreport\nskip 1\n", 0, report)
+  )
+}
+
+test "a skipped floor ends a run in the log" with scenarios {
+  report = """
+    Report 1, at tick 48
+    Floor   Board  State
+    5 or 6  #13    unassigned: its floor is ambiguous
+    4 or 5  #12    unassigned: its floor is ambiguous
+    3       -      skipped
+    2 or 4  #10    unassigned: its floor is ambiguous
+    1 or 2  #9     unassigned: its floor is ambiguous
+    G or 1  #8     unassigned: its floor is ambiguous
+    Short count: 5 boards answered for a list of 7 floors, with 1 skipped.
+    Working (0): none
+    Faulty (6): G to 2, 4 to 6
+
+    """
+
+  with_tool(
+    () => expect_log("floors G 1 2 3 4 5 6\nreplace *\nbypass 3\nskip 3\nbypass 6\n", 1, report)
+  )
+}
+
+test "the log leaves out an unlisted landing" with scenarios {
+  report = """
+    Report 1, at tick 48
+    Floor  Board  State
+    3      #4     in service
+    2      #3     in service
+    1      #2     in service
+    ?      #5     unassigned: contradictory counts, 1 below and 3 above
+    G      #1     in service
+    Contradictory counts: 5 boards answered for a list of 4 floors. Look for an unlisted landing.
+    Working (4): G to 3
+    Faulty (0): none
+
+    Report 2, at tick 96
+    Floor  Board  State
+    3      #4     in service
+    ?      #6     unassigned: contradictory counts, 3 below and 1 above
+    1      #2     in service
+    ?      #5     unassigned: contradictory counts, 1 below and 3 above
+    G      #1     in service
+    Contradictory counts: 5 boards answered for a list of 4 floors. Look for an unlisted landing.
+    Working (3): G, 1, 3
+    Faulty (1): 2
+
+    """
+
+  with_tool(() => expect_log("floors G 1 2 3\nunlisted M above G\nreport\nreplace 2\n", 1, report))
+}
+
+test "the log follows a visit from a file, with a seed" with scenarios {
+  report = """
+    Report 1, at tick 48
+    Floor  Board  State
+    5      -      skipped
+    4      #5     in service
+    3      #4     in service
+    2      #3     in service
+    1      #7     out of service: remembers floor 5, which is skipped
+    G      #1     in service
+    Skipped floor: board #7 remembers floor 5. Unskip that floor if the board is on it, or else wipe the board.
+    Working (4): G, 2 to 4
+    Faulty (1): 1
+
+    Report 2, at tick 96
+    Floor  Board  State
+    5      -      skipped
+    4      #5     in service
+    3      #4     in service
+    2      #3     in service
+    1      #7     in service
+    G      #1     in service
+    The loop is closed, and every floor that isn't skipped is in service.
+    Working (5): G to 4
+    Faulty (0): none
+
+    Report 3, at tick 138
+    Floor  Board  State
+    5      -      skipped
+    4      #5     in service
+    3      -      no board on the loop
+    2      #3     in service
+    1      #7     in service
+    G      #1     in service
+    Short count: 4 boards answered for a list of 6 floors, with 1 skipped.
+    Working (4): G to 2, 4
+    Faulty (1): 3
+
+    """
+
+  steps = "floors G 1 2 3 4 5\nbypass 5\nskip 5\nspare 1 from 5\nreport\nwipe 1\nreport\nbypass 3\n"
+  scenarios.run(main, autostart: false, files: [("visit.txt", steps)], () => {
+    args = each("visit.txt --log --seed 7", "--log visit.txt --seed 7", "--seed 7 --log visit.txt")
+    expect run_command(args) == CommandResult { exit_code: 1, stdout: report }
+  })
+}
+
+test "a count that didn't settle gets no log" with scenarios {
+  report = """
+    Report 1, at tick 1760
+    The count didn't settle, so no floor is confirmed. Inspect the whole loop for noise.
+
+    """
+
+  steps = "floors G 1 2 3 4 5 6 7 8 9 10 11\nnoise 90\n"
+  with_tool(() => {
+    result = run_command("--seed 1 --log", input: steps)
+    expect result == CommandResult { exit_code: 1, stdout: report }
+  })
+}
+
+test "the log calls the floors between two breaks neither working nor faulty" with scenarios {
+  report = """
+    Report 1, at tick 69
+    Floor   Board  State
+    4       #5     in service
+    1 to 3  ?      unreachable, condition unknown
+    G       #1     in service
+    Short count: 2 boards answered for a list of 5 floors.
+    Inspect the cable between floor G and floor 4. It may have more than one break, or a dead board.
+    Working (2): G, 4
+    Faulty (0): none
+
+    """
+
+  with_tool(() => expect_log("floors G 1 2 3 4\ncut above G\ncut below 4\n", 1, report))
+}
+
+fn is_log_line(line: Str) -> Bool {
+  line.starts_with("Working (") or line.starts_with("Faulty (")
+}
+
+test "`--log` changes nothing else that's printed, nor the exit code" with scenarios {
+  with_tool(() => {
+    fault = each("wait 1", "swap G 2", "kill 1", "skip 1", "noise 100", "bypass G\nreboot G")
+    steps = "{visit}\nreport\n{fault}"
+    seed = each(1, 2)
+    logged = run_command("--log --seed {seed}", input: steps)
+    rest = logged.stdout.split('\n').filter(line => not is_log_line(line)).join("\n")
+    expect CommandResult { ..logged, stdout: rest } == run_command("--seed {seed}", input: steps)
+  })
+}
+
+test "the help gives `--log`" with scenarios {
+  with_tool(() => { expect run_command("--help").stdout.contains("--log") })
+}

@@ -4,8 +4,16 @@ import ./report
 import ./scenario { Mistake, Scenario, Step }
 import ./shaft { Shaft }
 
+// `site_log` is empty if the count didn't settle. It's made whether or not it will be printed, so
+// that asking for it can't change how a scenario plays.
+pub data Report { text: Text, site_log: Text }
+
 // `is_sound` is what the last report found.
-pub data Outcome { reports: List<Text> = [], is_sound: Bool = false }
+pub data Outcome { reports: List<Report> = [], is_sound: Bool = false }
+
+pub fn Outcome.printout(self, with_log: Bool) -> Text {
+  @reports.map(page => if with_log { page.text + page.site_log } else { page.text }).join("\n")
+}
 
 pub fn play(scenario: Scenario, seed: Int) -> Outcome {
   var shaft = Shaft.new(scenario.floors.size, seed), outcome = Outcome {}
@@ -44,6 +52,10 @@ fn add_report(edit shaft: Shaft, floors: [Text], edit outcome: Outcome) {
     none => "The count didn't settle, so no floor is confirmed. Inspect the whole loop for noise.\n"
   }
 
-  outcome.reports.push("Report {outcome.reports.size + 1}, at tick {shaft.ticks}\n{body}")
+  outcome.reports.push(Report {
+    text: "Report {outcome.reports.size + 1}, at tick {shaft.ticks}\n{body}",
+    site_log: if settled is some(census) { report.site_log(census, floors) } else { "" },
+  })
+
   outcome.is_sound = settled is some(census) and diagnosis.is_sound(census)
 }
