@@ -136,14 +136,42 @@ pub fn skipped_floors(census: Census) -> List<Size> {
   census.skips.floors.filter(floor => not open.unreachable.has(floor))
 }
 
+// Whether a board in the count is in service on this floor.
+spec fn is_in_service(census: Census, floor: Int) -> Bool {
+  any board in census.boards {
+    board.landing.status is :decided(:serves(own)) and own == floor
+  }
+}
+
+// Whether the lowest comes first, and none is there twice.
+pub spec fn are_rising(floors: [Int]) -> Bool {
+  every upper in 0..floors.size {
+    every lower in 0..upper { floors[lower] < floors[upper] }
+  }
+}
+
 // Returns the floors that are in service, from the bottom up.
 pub fn working_floors(census: Census) -> List<Int> {
+  claim are_rising(result)
+  claim every floor: Int {
+    result.has(floor) == (0 <= floor < census.floor_count and is_in_service(census, floor))
+  }
+
   List.filled_by(census.floor_count, floor => floor).filter(floor => is_served(census, floor))
 }
 
 // Returns the floors that aren't in service, from the bottom up, apart from those that are skipped
 // or out of reach. A board between two breaks may well be sound, so it's never called faulty.
 pub fn faulty_floors(census: Census) -> List<Int> {
+  claim are_rising(result)
+  claim every floor: Int {
+    result.has(floor)
+      == (0 <= floor < census.floor_count
+        and not is_in_service(census, floor)
+        and not census.skips.has(floor)
+        and if opening(census) is some(open) { not open.unreachable.has(floor) })
+  }
+
   unreachable = opening(census)?.unreachable
   List
     .filled_by(census.floor_count, floor => floor)
@@ -153,6 +181,26 @@ pub fn faulty_floors(census: Census) -> List<Int> {
 
 fn is_served(census: Census, floor: Int) -> Bool {
   census.boards.any(board => board.landing.status is :decided(:serves(served)) and served == floor)
+}
+
+// No floor is both working and faulty, and one that's skipped or called unreachable is neither.
+pub proof fn the_log_agrees_with_the_count(census: Census, floor: Int) {
+  require if census.gap is some(gap) { gap <= census.boards.size }
+  require every at in 0..census.boards.size {
+    census.roll().decide(at) returns _
+      and if census.boards[at].landing.status is :decided(verdict) {
+        verdict == census.roll().decide(at)
+      }
+  }
+
+  claim not (working_floors(census).has(floor) and faulty_floors(census).has(floor))
+  claim if census.skips.has(floor)
+      or (opening(census) is some(open) and open.unreachable.has(floor)) {
+    not working_floors(census).has(floor) and not faulty_floors(census).has(floor)
+  }
+
+  // No board in service is missed, since none serves a floor that's beyond the list.
+  claim working_floors(census).has(floor) == is_in_service(census, floor)
 }
 
 // `actual` has the floors that the boards in reach are really on. A single floor that's given for a
@@ -170,8 +218,8 @@ pub proof fn whereabouts_are_true(census: Census, actual: [Int], at: Size) {
   placement.the_true_floor_is_never_ruled_out(census.roll(), actual, at)
 }
 
-// A floor that's really between the two sides of the opening
-// is called unreachable. It isn't called bypassed, and no board is placed on it.
+// A floor that's really between the two sides of the opening is called unreachable. It isn't called
+// bypassed, working or faulty, and no board is placed on it.
 pub proof fn a_hidden_floor_is_only_called_unreachable(
   census: Census,
   actual: [Int],
@@ -194,6 +242,7 @@ pub proof fn a_hidden_floor_is_only_called_unreachable(
 
   claim if opening(census) returns found { found is some(open) and open.unreachable.has(floor) }
   claim not bypassed_floors(census).has(floor)
+  claim not working_floors(census).has(floor) and not faulty_floors(census).has(floor)
   claim every board in census.boards { board.landing.status != :decided(:serves(floor)) }
   claim not is_sound(census)
 

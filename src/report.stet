@@ -199,6 +199,8 @@ pub fn site_log(census: Census, names: [Text]) -> Text {
 }
 
 fn log_line(label: Str, floors: [Int], names: [Text]) -> Text {
+  proved require diagnosis.are_rising(floors)
+
   parts = runs(floors).map(run => {
     if run.high - run.low == 1 { "{names[run.low]}, {names[run.high]}" } else { all_of(run, names) }
   })
@@ -209,6 +211,18 @@ fn log_line(label: Str, floors: [Int], names: [Text]) -> Text {
 
 // Groups ascending floors into runs that follow each other in the floor list.
 fn runs(floors: [Int]) -> List<Span> {
+  proved require diagnosis.are_rising(floors)
+
+  // The runs have just these floors.
+  claim every floor: Int {
+    floors.has(floor) == any run in result { run.has(floor) }
+  }
+
+  claim every run in result { run.low <= run.high }
+
+  // They go from the bottom up, and no two overlap or could be joined.
+  claim every at in 1..result.size { result[at - 1].high + 1 < result[at].low }
+
   var runs = List<Span>()
   for floor in floors {
     if edit runs.last() is some(run) and run.high + 1 == floor {
