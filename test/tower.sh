@@ -9,7 +9,7 @@ set -eu
 } > tower
 
 code=0
-"$PROGRAM" tower > out || code=$?
+"$PROGRAM" tower --log > out || code=$?
 [ "$code" = 1 ]
 
 # The first boards are numbered 1 to 163, so the new one on floor n is 163 + n.
@@ -18,6 +18,10 @@ grep -q '^40  *#327  *in service' out
 grep -q '^81 to 99  *?  *unreachable, condition unknown' out
 grep -qF 'Swapped: boards #313 and #170, which belong on floors 150 and 7.' out
 grep -qF 'Inspect the cable between floor 80 and floor 100.' out
+grep -qxF 'Working (163): 1 to 163' out
+grep -qxF 'Faulty (0): none' out
+[ "$(tail -n 2 out)" = 'Working (142): 1 to 6, 8 to 80, 100 to 149, 151 to 163
+Faulty (2): 7, 150' ]
 
 # With every third landing bypassed and skipped, new boards learn all the other floors.
 {
