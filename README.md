@@ -26,7 +26,8 @@ Inspect the cable between floor 3 and floor 4.
 If the table leaves either board's floor in doubt, the line says "Possibly swapped". One of the two may
 then be at home, so check which floor each is on before you move either.
 
-`tmp/main examples/tour.txt` shows each kind of trouble in turn, and `--seed N` chooses other noise.
+`tmp/main examples/tour.txt` shows each kind of trouble in turn, `--seed N` chooses other noise, and
+`--log` adds two lines for the site log to each report. They can be given in any order.
 The exit code is 0 if the last report finds the shaft sound, 1 if it needs a mechanic, 2 for a wrong
 scenario or option, 3 if output was lost, and 141 if its reader closed the pipe.
 
@@ -51,6 +52,23 @@ A scenario has one step on each line, and `#` starts a comment. Time passes only
 
 A shaft of 163 floors settles in a few seconds, and one of 400 in under a minute. Twelve floors still
 settle with 80% noise.
+
+## Two lines for the site log
+With `--log`, each report whose count settled ends with two more lines. For the shaft above, they are:
+
+```
+Working (3): 1, 3, 4
+Faulty (2): G, 2
+```
+
+A floor is working if the table shows it in service. It's faulty if its board is swapped, unassigned, taken out
+or otherwise not in service. Skipped floors and unlisted landings are left out. The number says how many floors
+the line has, and an empty one reads `Faulty (0): none`. Floors go from the bottom up, and three or more that
+follow each other in the floor list are written as their ends, as in `G to 2, 5`.
+
+**Unreachable floors are on neither line,** since their condition is unknown. A dead board is unreachable too.
+So `Faulty (0): none` doesn't mean that the shaft is sound. If the table has an unreachable row, copy that into
+the log as well.
 
 ## Skipping a floor
 A replacement beside a bypassed landing can't tell which of the two floors it's on. Skip the bypassed floor,
@@ -155,7 +173,13 @@ made from that count. Wherever floors are counted or given for a board, skipped 
 - A floor is called bypassed just when it isn't skipped or unreachable and no board's row allows it.
   A skipped floor is picked for a row of its own just when it isn't unreachable.
 - If the known neighbors are on their floors, and none is unlisted, each board's true floor is among those
-  given for it. Every floor inside the opening is then unreachable, and neither bypassed nor in service.
+  given for it. Every floor inside the opening is then unreachable, and not bypassed, in service or faulty.
+
+**The floors that are picked for the site log**
+- A floor is working just when a board in the count is in service on it. Every other floor is faulty, unless
+  it's skipped or unreachable, and then it's neither.
+- No floor is picked twice, and they go from the bottom up. A line's runs have just its floors, and no two of
+  them overlap or could be joined. Putting them into words is only tested.
 
 **A running board,** whatever frames it hears
 - When news leaves it with an agreed count, it takes the verdict for its own place and memory in that
@@ -185,7 +209,9 @@ made from that count. Wherever floors are counted or given for a board, skipped 
   once a misplaced known neighbor is wiped, replaced or put back.
 - All that's printed, but for the first word of a pair's line. Generated shafts compare each pair's line
   with the table. They also compare the swapped and misplaced boards, the stretch to inspect and the
-  unreachable row with where the boards and the breaks really are.
+  unreachable row with where the boards and the breaks really are. They read the site log's lines back into
+  floors, and compare those with the table.
+- That `--log` changes nothing else in the output, nor the exit code.
 - The scenario reader and the refusal of damaged frames. Frames carry a 32-bit checksum and signatures are
   64-bit digests, so both guard against accidents and not against attackers.
 
