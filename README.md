@@ -120,8 +120,15 @@ that it can be on. The controller sends its skips with its own entry, and the bo
 knowledge. NOTES.md has the rules that the spec left open.
 
 ## What's proved
-These hold for any one count, of any size. Those about the report suppose that each board's verdict was
-made from that count. Wherever floors are counted or given for a board, skipped ones are left out.
+These rules hold for any one count, of any size. A count is the list of boards that answered, in order, with
+the floors that they remember. A known neighbor is a board whose memory the others rely on.
+
+**That a count matches the real shaft is only tested, and just after a repair it may not.** REVIEWS.md has a
+case where new boards then learn wrong floors. It's also only tested that the report and the boards work from
+the same count.
+
+Wherever floors are counted or given for a board, skipped ones are left out. A board that answers from a
+skipped floor counts as being on an unlisted landing.
 
 **Skipped floors**
 - No board serves or learns a floor that's skipped in its count. A board that remembers one is never a known
@@ -132,31 +139,31 @@ made from that count. Wherever floors are counted or given for a board, skipped 
 **Taking a floor**
 - A new board takes a floor just when the counts and the known neighbors leave exactly one, and no
   other board remembers it. If they leave several, it's told exactly which.
-- They leave none for any new board while a known neighbor remembers a floor that the counts rule out, or
-  any board remembers a skipped one.
+- No new board takes a floor while a known neighbor remembers one that the counts rule out.
 - With more boards than floors, a new board is unassigned.
-- With as many boards as floors, a board is given the floor at its count or none, whatever any of them
-  remembers. If the only boards out of place are swapped pairs and second-hand copies of boards that are
-  at home, every new board takes its floor.
+- With as many boards as floors, the nth board from the bottom is given the nth floor or none, whatever any
+  of them remembers. Every new board then takes its floor, if the only boards out of place are swapped pairs
+  and second-hand copies of boards that are at home.
 - No two boards are given the same floor, and a board with a memory is given that floor or none.
 - Unless there are too many boards, any two in service have a floor for each board between them, whatever
-  they remember. Known neighbors that leave no room for each other, though the counts allow each its
-  floor, leave every new board unassigned.
-- If the known neighbors are on their floors, and every board is on a listed floor, no board is given a
+  they remember. No new board takes a floor while two known neighbors have more boards than floors between
+  them.
+- If the known neighbors are on their floors, and no landing is unlisted, no board is given a
   wrong one or has its true one ruled out, however many landings are missing.
 
 **Known neighbors**
 - They are exactly the boards that NOTES.md describes. A board that's called swapped, even possibly, is
   never one.
 - If the only mix-ups are swaps among the remembering boards in the count, no moved board is one.
-- If the boards that remember a floor are on it, and none is unlisted, each is a known neighbor and stays
-  in service. The exception is one beside an opening, with a landing missing just behind it.
+- If the boards that remember a floor are on it, and no landing is unlisted, each is a known neighbor and
+  stays in service. The exception is the last of them on either side of a break, if a landing is missing
+  between it and the one before it, or the end of the shaft.
 
 **Too many boards**
 - A board in service has a board for every floor below it and above it, and any two have one for every
   floor between them. If the only mix-ups are swaps among the remembering boards, no moved board serves.
-- If every floor answers and every board with a memory is at home, unlisted landings with new boards stop
-  none of them.
+- If every floor answers and every board with a memory is at home, those boards stay in service, however
+  many unlisted landings have new boards.
 - This stops short of "never the wrong floor". A board that's moved among new ones, or onto the unlisted
   landing, can leave no trace in the count. Rule 3 in NOTES.md names that limit.
 
@@ -164,16 +171,17 @@ made from that count. Wherever floors are counted or given for a board, skipped 
 - Two boards that the count puts on one floor each are paired as swapped just when each remembers the
   other's floor. No pair has a board that remembers a floor which the count rules out for the other.
 - A pair's line begins with "Swapped" just when each of its boards has a single floor, and remembers the
-  other's. If the known neighbors are on their floors, and none is unlisted, exchanging those two puts both
-  on the floors that they remember.
+  other's. If the known neighbors are on their floors, and no landing is unlisted, exchanging those two puts
+  both on the floors that they remember.
 - With as many boards as floors, the pairs are just the boards that remember each other's places, and none
   is only possibly swapped.
-- There's a stretch to inspect just when the count has an opening, and it ends at the node on each side.
-  No floor that's in service is among the unreachable ones.
-- A floor is called bypassed just when it isn't skipped or unreachable and no board's row allows it.
-  A skipped floor is picked for a row of its own just when it isn't unreachable.
-- If the known neighbors are on their floors, and none is unlisted, each board's true floor is among those
-  given for it. Every floor inside the opening is then unreachable, and not bypassed, in service or faulty.
+- There's a stretch to inspect just when the count finds the loop open. It ends at the last board that's
+  heard on each side, or at the controller. No floor that's in service is among the unreachable ones.
+- A floor is found to have "no board on the loop" just when it isn't skipped or unreachable and no board's
+  row allows it. A skipped floor gets a row of its own just when it isn't unreachable.
+- If the known neighbors are on their floors, and no landing is unlisted, each board's true floor is among
+  those given for it. Every floor inside the stretch to inspect is then called unreachable, and never empty,
+  in service or faulty.
 
 **The floors that are picked for the site log**
 - A floor is working just when a board in the count is in service on it. Every other floor is faulty, unless
@@ -182,13 +190,15 @@ made from that count. Wherever floors are counted or given for a board, skipped 
   them overlap or could be joined. Putting them into words is only tested.
 
 **A running board,** whatever frames it hears
-- When news leaves it with an agreed count, it takes the verdict for its own place and memory in that
-  count. Its buttons ask for that floor or, with any other verdict, for none. It learns only that floor.
+- Each time that it hears of an agreed count, it follows the rules above for its own place in it. If they
+  give it a floor, it remembers that floor and its buttons ask for it. If not, its buttons ask for none.
 - Otherwise it learns nothing, and doesn't start serving. It stops when it's cut off, rebooted or wiped.
 - It serves only the floor that it remembers, and only a wipe changes a floor that it has learned.
 
 ## What's only tested
 - That a wrong floor takes two faults in a running shaft. The proofs cover each fault alone, in one count.
+  The two needn't quite be there at the same time: in the case in REVIEWS.md, one comes just after the other
+  is repaired.
 - That boards come to agree on a count or find that they're cut off, and that the count is true, with every
   break inside the opening. Generated runs of noise, reboots, breaks and repairs compare each board with
   its real floor on every tick, and check that a repaired shaft recovers. Once any mix of faults has
