@@ -78,3 +78,67 @@ These follow from limits that README.md or NOTES.md names, so they aren't counte
 9. `floors G 1 2 3; unlisted M above 3; kill M`. The dead board is shown as one break, in the return cable.
 10. `floors G 1 2 3 4 5; replace 2; spare 1 from 2; bypass 5`. One second-hand board stops those at home on 3 and 4,
     so only G works.
+
+## 2027-01-07, at 7bc163a: no new bug
+The code is as it was for the review above, so its bug is still there.
+
+### What was tried
+All of it went through the built program, and drawn scenarios were compared with a separate model of the shaft.
+- 60,000 faulty shafts, reported again after a reboot and after bad power. No report changed.
+- 30,000 drawn histories, after which the wiring and the skips were put right and the report's advice was followed
+  once. Each ended sound, with every board on its own floor. README.md's cure for a wrong skip works too.
+- 30,000 with 78% to 97% noise. No settled report missed a real break, showed a board that was out of reach or still
+  counting, or had a floor in service twice. Twelve floors with 80% noise settled on all of 25,000 runs.
+- 60,000 with one swap while breaks came and went, and 10,000 with an unlisted landing and one break that kept moving,
+  in up to 45 floors. None ended with a wrong floor in service.
+- 400,000 in which one kind of fault was repaired just before another came. That found the bug above again.
+- 163 floors that were reversed, half skipped, on bad power or under noise of up to 99% took 7 s at most. 400 new boards
+  with no noise took 41 s. An idle `wait 100000` took 37 s for 163 floors, and was stopped after 150 s for 400.
+- Wide characters, repeated options, odd numbers, a named pipe, a link, a scenario cut short and a closed output pipe.
+
+### The bug above also comes with a wrong skip
+It needs no new landing, and is likelier this way. Run this with `--seed 49`:
+
+    floors G 1 2
+    replace *
+    cut above G
+    cut above 1
+    report
+    noise 30
+    mend above 1
+    skip G
+
+**The right answer:** all three boards stay unassigned, with contradictory counts. Every landing is in reach for as long
+as G is skipped, so the wrong skip is the only one of README.md's three faults.
+
+**What the program did:** board #4, on G, learned floor 1 and is in service, and the log says `Working (1): 1`. Of the
+seeds 1 to 2,000, 65 miss the right answer, and none does without noise.
+
+### For the owner to decide
+These follow from rules or limits that README.md or NOTES.md gives, so they aren't counted as bugs. Each was run, and
+they're numbered on from the list above.
+
+**A button calls the wrong floor, and the log calls that floor working.**
+
+11. `floors G 1 2 3; bypass 1; skip 1; replace 1; kill 2`. Forgetting to unskip a refitted landing is enough, once the
+    next board dies. The board on 1 learns floor 2, and the log calls the dead landing working. With `bypass 2` in
+    place of `kill 2`, the shaft is called sound, with exit code 0.
+12. `floors G 1 2 3; skip 1; kill 3; report; wipe 1; wipe 2`. The report puts two boards that are at home one floor too
+    high, and tells the mechanic to wipe the lower one unless it's on floor 1. Once both are wiped, they serve 2 and 3
+    from 1 and 2. The report sends the mechanic to the return cable, and never mentions the dead board.
+13. `floors G 1 2 3; swap G 1; bypass G`. Taking out one board of a swapped pair makes the other serve G from floor 1.
+
+**A rule that must always hold gives way to one of the other rules in NOTES.md.**
+
+14. Rule 15 says that one break mustn't hold up a replacement. After `floors G 1 2 3 4; bypass 1; replace 3`, the new
+    board takes floor 3. Add `cut above 2`, and it's ambiguous until the cable is mended, and the sound board on 2 stops.
+15. Rule 14 says that one unlisted landing mustn't stop the shaft. With a second-hand board on it, it does. After
+    `floors G 1 2 3 4; unlisted M above G; spare M from 4`, only G works, though all five listed boards are at home.
+
+**Floors are left out without warning.**
+
+16. `floors G 1 2 3; replace *; unlisted M above G; cut above 1`. There's one break, and all five boards answer and are
+    unassigned. Yet the whole shaft is called unreachable, so the log says `Working (0): none` and `Faulty (0): none`.
+    This is like case 7, but needs no bypass.
+17. `floors G 1 2 P#1 P#2`. A `#` starts a comment even inside a name, so this is read as four floors, ending with `P`,
+    and called sound.
