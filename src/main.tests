@@ -102,8 +102,8 @@ test "a reader that goes away ends the tool with 141" with scenarios {
   })
 }
 
-fn expect_trouble(scenario: Str, report: Str) {
-  expect run_command("", input: scenario) == CommandResult { exit_code: 1, stdout: report }
+fn expect_trouble(scenario: Str, report: Str, args: Str = "") {
+  expect run_command(args, input: scenario) == CommandResult { exit_code: 1, stdout: report }
 }
 
 test "a second-hand board doesn't take a swapped one's place in the report" with scenarios {
@@ -790,4 +790,104 @@ test "`--log` changes nothing else that's printed, nor the exit code" with scena
 
 test "the help gives `--log`" with scenarios {
   with_tool(() => { expect run_command("--help").stdout.contains("--log") })
+}
+
+test "new boards learn no floor from a wrong skip that comes just after a repair" with scenarios {
+  steps =
+    "floors G 1 2\nreplace *\ncut above G\ncut above 1\nreport\nnoise 30\nmend above 1\nskip G"
+  with_tool(() => {
+    result = run_command("--seed 49", input: steps)
+    expect result.exit_code == 1 and not result.stdout.contains("in service")
+    expect result.stdout.count("unassigned: contradictory counts") == 3
+  })
+}
+
+test "a mended break doesn't combine with a later skip" with scenarios {
+  steps = """
+    floors G 1 2
+    replace *
+    cut above G
+    cut above 1
+    wait 100
+    noise 30
+    mend above 1
+    skip G
+    wait 300
+    noise 0
+    wait 300
+    """
+
+  report = """
+    Report 1, at tick 733
+    Floor   Board  State
+    ?       #6     unassigned: contradictory counts, 2 below and 0 above
+    ?       #5     unassigned: contradictory counts, 1 below and 1 above
+    G to 2  ?      unreachable, condition unknown
+    ?       #4     unassigned: contradictory counts, 0 below and 2 above
+    Contradictory counts: 3 boards answered for a list of 3 floors, with 1 skipped. Look for an unlisted landing, or a board on a skipped floor.
+    Inspect the cable between board #4 and board #5. It may have more than one break, or a dead board.
+
+    """
+
+  with_tool(() => expect_trouble(steps, report, "--seed 22"))
+}
+
+test "a mended break doesn't combine with a later unlisted landing" with scenarios {
+  steps = """
+    floors G 1 2 3 4
+    replace *
+    cut above 3
+    cut above 4
+    wait 100
+    noise 30
+    mend above 4
+    unlisted M above 1
+    wait 300
+    noise 0
+    wait 300
+    """
+
+  report = """
+    Report 1, at tick 733
+    Floor   Board  State
+    ?       #10    unassigned: contradictory counts, 5 below and 0 above
+    G to 4  ?      unreachable, condition unknown
+    ?       #9     unassigned: contradictory counts, 4 below and 1 above
+    ?       #8     unassigned: contradictory counts, 3 below and 2 above
+    ?       #11    unassigned: contradictory counts, 2 below and 3 above
+    ?       #7     unassigned: contradictory counts, 1 below and 4 above
+    ?       #6     unassigned: contradictory counts, 0 below and 5 above
+    Contradictory counts: 6 boards answered for a list of 5 floors. Look for an unlisted landing.
+    Inspect the cable between board #9 and board #10. It may have more than one break, or a dead board.
+
+    """
+
+  with_tool(() => expect_trouble(steps, report, "--seed 979"))
+}
+
+test "a dead board that was replaced doesn't combine with a later unlisted landing" with scenarios {
+  steps = """
+    floors G 1
+    replace G
+    kill 1
+    wait 100
+    noise 30
+    replace 1
+    unlisted M below G
+    wait 300
+    noise 0
+    wait 300
+    """
+
+  report = """
+    Report 1, at tick 733
+    Floor  Board  State
+    ?      #4     unassigned: contradictory counts, 2 below and 0 above
+    ?      #3     unassigned: contradictory counts, 1 below and 1 above
+    ?      #5     unassigned: contradictory counts, 0 below and 2 above
+    Contradictory counts: 3 boards answered for a list of 2 floors. Look for an unlisted landing.
+
+    """
+
+  with_tool(() => expect_trouble(steps, report, "--seed 323"))
 }
