@@ -532,3 +532,113 @@ test "a wrong skip can teach a new board a wrong floor, until it's put right and
   shaft.wipe(2)
   expect shaft.served_once_settled() == "0-23"
 }
+
+// In the tests below, a shaft has one break and one other fault at most. Each step repairs one of
+// the two, and may bring another in its place at the same moment.
+type Fault =
+  | second_break(Cable)
+  | dead(Place)
+  | bypassed(Place)
+  | unlisted(Cable)
+  | wrong_skip(Place)
+  | second_hand(Place, Place)
+
+data Condition { cut: Cable? = none, fault: Fault? = none }
+
+type Change = cut(Cable?) | fault(Fault?)
+type Spell = Int where 0 <= it <= 3 * patience
+type History = List<(Change, Spell)> where it.size <= 8
+
+// A burst of noise hides each repair, and is just too short to count as a break.
+type Disturbance = noise(Noise) | burst(Burst)
+type Burst = Int where 0 <= it < patience
+
+fn Shaft.begin(edit self, fault: Fault) {
+  match fault {
+    :second_break(_) => {}
+    :dead(place) => @kill(place)
+    :bypassed(place) => @bypass(place)
+    :unlisted(place) => @splice(place)
+    :wrong_skip(floor) => @set_skips(Skips.of([floor]))
+    :second_hand(place, memory) => @fit(place, memory)
+  }
+}
+
+// The cables of a break or a dead board stay silent until the caller mends them.
+fn Shaft.repair(edit self, fault: Fault) {
+  match fault {
+    :second_break(_) => {}
+    :dead(place) => {
+      @fit(place, none)
+      for cable in [place, place + 1] { @set_cut(cable, true) }
+    }
+    :bypassed(place) | :second_hand(place, _) => @fit(place, none)
+    :unlisted(place) => {
+      _ = @sockets.remove(place)
+      _ = @is_cut.remove(place)
+    }
+    :wrong_skip(_) => @set_skips(Skips {})
+  }
+}
+
+// Returns where a listed landing, or the cable below it, is now.
+fn Condition.place_of(self, listed: Int) -> Int {
+  if @fault is some(:unlisted(place)) and place <= listed { listed + 1 } else { listed }
+}
+
+fn Condition.breaks(self, cable: Int) -> Bool {
+  (@cut is some(cut) and @place_of(cut) == cable)
+    or (@fault is some(:second_break(cut)) and cut == cable)
+}
+
+fn Shaft.run_in(edit self, condition: Condition, ticks: Int) {
+  for _ in 0..ticks {
+    _ = @tick()
+    for place, socket in @sockets {
+      if socket is :live(board) and board.floor() is some(floor) {
+        expect condition.place_of(floor) == place
+      }
+    }
+  }
+}
+
+// Starts with new boards, and checks every button on every tick.
+fn expect_no_wrong_floor_in(history: [(Change, Spell)], disturbance: Disturbance, seed: Int) {
+  var shaft = Shaft.new(floors, seed), condition = Condition {}
+  for place in 0..floors { shaft.fit(place, none) }
+  if disturbance is :noise(percent) { shaft.noise = percent }
+  for (change, pause) in history {
+    match change {
+      :cut(cable) => condition.cut = cable
+      :fault(fault) => {
+        if condition.fault is some(earlier) { shaft.repair(earlier) }
+        if fault is some(later) { shaft.begin(later) }
+        condition.fault = fault
+      }
+    }
+
+    for cable, edit is_cut in shaft.is_cut { is_cut = is_cut or condition.breaks(cable) }
+    if disturbance is :burst(ticks) and pause > 0 { shaft.run_in(condition, ticks) }
+    for cable, edit is_cut in shaft.is_cut { is_cut = condition.breaks(cable) }
+    shaft.run_in(condition, pause)
+  }
+
+  shaft.run_in(condition, 3 * patience)
+}
+
+test "a missing landing doesn't combine with a fault that comes just before or after it" {
+  missing = each(Fault.second_break(2), :second_break(4), :dead(0), :dead(3), :bypassed(2))
+  other = each(Fault.unlisted(0), :unlisted(5), :wrong_skip(1), :second_hand(1, 2))
+  cut: Cable? = if each(true, false) { 3 } else { none }
+  (earlier, later) = if each(true, false) { (missing, other) } else { (other, missing) }
+  history: History = [(Change.cut(cut), 0), (:fault(earlier), each(2, 50, 90)), (:fault(later), 90)]
+  expect_no_wrong_floor_in(history, :burst(patience - 1), 1)
+}
+
+test "faults that are never there together never make a button call the wrong floor" (
+  history: History,
+  disturbance: Disturbance,
+  seed: Int,
+) {
+  expect_no_wrong_floor_in(history, disturbance, seed)
+}
