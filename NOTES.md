@@ -20,7 +20,7 @@
      is exactly that of `unlisted M above G`.
    - An unlisted landing that makes up for a bypassed, dead or unreachable board. Under rule 15, that
      includes one that only heavy noise has cut off. After `floors G 1 2 3`, `replace *`,
-     `unlisted M above G`, `cut above 3`, `noise 85` and `wait 5000`, with `--seed 2`, the board on M has
+     `unlisted M above G`, `cut above 3`, `noise 90` and `wait 50000`, with `--seed 3`, the board on M has
      learned floor 1 for good.
    - A board that's missing in any of those ways, with a moved or second-hand one whose memory would be left
      alone by putting the remembered floors in order. One swap of two remembering boards gives no wrong
@@ -68,6 +68,9 @@
     twice. It calls every other floor faulty, unless that's skipped or, by rule 6, unreachable.
 22. The table, the lines under it, the ticks and the exit code are the same with `--log` as without. The
     option only adds its two lines, to the end of each report whose count settled.
+23. Two faults that were never there together never give a board a wrong floor. So one that I've repaired
+    doesn't combine with one that comes later, with any seed. Noise that silences a cable for 32 ticks is a
+    break, here too.
 
 ## Other rules that a user would notice
 - Where the table shows a single floor for each of two boards, they're called swapped exactly when each
@@ -112,6 +115,8 @@
 - `skip` and `unskip` restart the controller, even if they change nothing. Naming no floor, naming one that
   isn't in the floor list, or leaving every floor skipped is a wrong scenario.
 - A cable that delivers no sound frame for 32 ticks counts as broken, even if noise is the cause.
+- A count of an open loop takes at least 32 ticks more, from the last change to its boards, breaks or skips.
+  Boards that are cut off from the controller stop without that wait.
 - A report gives up on a count that hasn't settled in 40 × (landings + 32) ticks.
 - The first boards are numbered from #1 at the bottom, and each one that's fitted gets the next number.
 - A cable that's cut where an unlisted landing is then added is the one above that landing.

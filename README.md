@@ -11,7 +11,7 @@ boards, and the stretch of cable to inspect.
     printf 'floors G 1 2 3 4\nnoise 20\nswap G 2\nreplace 1\ncut above 3\n' | tmp/main
 
 ```
-Report 1, at tick 78
+Report 1, at tick 115
 Floor  Board  State
 4      #5     in service
               -- break --
@@ -77,7 +77,7 @@ gets a board again. At least one floor has to be left. After `floors G 1 2`, `by
 `skip 1`, the shaft is sound:
 
 ```
-Report 1, at tick 38
+Report 1, at tick 39
 Floor  Board  State
 2      #4     in service
 1      -      skipped
@@ -99,19 +99,21 @@ It takes two of these three faults at the same time:
 - A landing that isn't in the floor list is wired into the loop, or a board answers from a skipped floor.
   Both are called unlisted here.
 - A landing that isn't skipped doesn't answer, because it's bypassed, its board is dead or it's between two
-  breaks. Very heavy noise can act as a break.
+  breaks. Noise that silences a cable for 32 ticks counts as a break.
 - A board remembers a floor that it isn't on, because it was moved or is second-hand.
 
-Any one of them alone gives no wrong floor, and nor does a single break. Two together can look like a
-milder fault, or like none, so the report may show the wrong floor as in service. A new board that learns a
-wrong floor keeps it. Once every landing answers or is skipped, and none is unlisted, the report names each
-board with a wrong floor, and you can put it back or wipe it.
+Any one of them alone gives no wrong floor, and nor does a single break. A fault that you've repaired doesn't
+combine with one that comes later, however soon. Two together can look like a milder fault, or like none, so
+the report may show the wrong floor as in service. A new board that learns a wrong floor keeps it. Once every
+landing answers or is skipped, and none is unlisted, the report names each board with a wrong floor, and you
+can put it back or wipe it.
 
 ## How it works
 On every tick, each node tells each neighbor which nodes are behind it and what they remember
 (src/relay.stet). One break leaves everyone in reach, the other way round the loop. A count is believed
 only when every node in it has signed the same list, so stale news can't count a board and its
-replacement together.
+replacement together. If the loop is open, each node first watches the list for 32 ticks, so that a cable
+which was mended a moment ago isn't taken for a break.
 
 Each board then decides for itself (src/board.stet, src/placement.stet). Its counts from the bottom and
 the top, and its distance from each board whose floor is known (src/neighbors.stet), all limit the floors
@@ -123,9 +125,8 @@ knowledge. NOTES.md has the rules that the spec left open.
 These rules hold for any one count, of any size. A count is the list of boards that answered, in order, with
 the floors that they remember. A known neighbor is a board whose memory the others rely on.
 
-**That a count matches the real shaft is only tested, and just after a repair it may not.** REVIEWS.md has a
-case where new boards then learn wrong floors. It's also only tested that the report and the boards work from
-the same count.
+**That a count matches the real shaft is only tested.** So is that the report and the boards work from the
+same count.
 
 Wherever floors are counted or given for a board, skipped ones are left out. A board that answers from a
 skipped floor counts as being on an unlisted landing.
@@ -197,8 +198,8 @@ skipped floor counts as being on an unlisted landing.
 
 ## What's only tested
 - That a wrong floor takes two faults in a running shaft. The proofs cover each fault alone, in one count.
-  The two needn't quite be there at the same time: in the case in REVIEWS.md, one comes just after the other
-  is repaired.
+- That the two have to be there together. Generated runs repair a fault and bring another at the same moment,
+  with noise that hides the repair for up to 31 ticks, and check every board on every tick.
 - That boards come to agree on a count or find that they're cut off, and that the count is true, with every
   break inside the opening. Generated runs of noise, reboots, breaks and repairs compare each board with
   its real floor on every tick, and check that a repaired shaft recovers. Once any mix of faults has

@@ -22,9 +22,9 @@ pub type Role =
   | board(Landing)
   | skipping_controller(floor_count: Size, skips: Skips)
 
-// What one node says of itself. `signature` is a digest of the nodes that it sees, if it has heard
-// enough to list them.
-pub data Entry { identity: Identity, role: Role, signature: u64? }
+// What one node says of itself. `signature` is a digest of the nodes that it sees, once it's sure
+// enough of them. `spells` tells this time that it has its neighbors or breaks from an earlier one.
+pub data Entry { identity: Identity, role: Role, signature: u64?, spells: Size = 0 }
 
 Entry is Bytes
 

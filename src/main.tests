@@ -176,7 +176,7 @@ test "a blank board among moved ones doesn't make up a swap" with scenarios {
 
 test "a swap is named beside a second-hand board, through noise and a break" with scenarios {
   report = """
-    Report 1, at tick 82
+    Report 1, at tick 123
     Floor  Board  State
     6      #8     out of service: remembers floor 3
     5      #6     in service
@@ -242,7 +242,7 @@ test "a swap is named even if an unlisted landing leaves its floors unknown" wit
 
 test "a board at home beside a dead one is only called possibly swapped" with scenarios {
   report = """
-    Report 1, at tick 73
+    Report 1, at tick 109
     Floor   Board  State
     4       #5     in service
     3       ?      unreachable, condition unknown
@@ -523,7 +523,7 @@ test "a board's row leaves out a skipped floor" with scenarios {
 
 test "a skipped floor with a dead board is called unreachable" with scenarios {
   report = """
-    Report 1, at tick 73
+    Report 1, at tick 109
     Floor  Board  State
     4      #5     in service
     3      #4     in service
@@ -593,7 +593,7 @@ test "a sound shaft gets the lines for the log too" with scenarios {
 
 test "the log calls swapped boards' floors faulty" with scenarios {
   report = """
-    Report 1, at tick 79
+    Report 1, at tick 118
     Floor  Board  State
     5      #7     in service
     4      #4     out of service: remembers floor 2
@@ -758,7 +758,7 @@ test "a count that didn't settle gets no log" with scenarios {
 
 test "the log calls the floors between two breaks neither working nor faulty" with scenarios {
   report = """
-    Report 1, at tick 69
+    Report 1, at tick 103
     Floor   Board  State
     4       #5     in service
     1 to 3  ?      unreachable, condition unknown

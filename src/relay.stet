@@ -7,7 +7,12 @@
 // A trail can be out of date, though, and hold both a board and its replacement. So each node signs
 // the list of nodes that it sees, and a list is only believed once everyone in it has signed it.
 // Each of them has then seen all the others, which shows that they were all plugged in at one
-// moment.
+// moment. On a closed loop, news of each has also crossed every cable while it was plugged in.
+//
+// An opening is only known by its silence, which noise can prolong after a repair. So a node signs
+// an open loop's list only once it has seen it for `patience` ticks, and the signature covers the
+// spell that each cable is in. If all sign, there was one stretch of that length in which they were
+// all plugged in, none heard a new neighbor, and both sides of the opening were silent.
 import bytes
 import crc
 import ./frame { Entry, Identity, Landing, Role }
@@ -49,6 +54,32 @@ type Link {
   trail: List<Entry> = [],
   frame: List<u8> = [],
   silent_ticks: Size = 0,
+  spells: Spells = Spells {},
+}
+
+// Numbers the spells on one cable. Each break and each new neighbor begins one, with a higher
+// number. The last neighbor's spell resumes if it's heard again, so that a burst of noise doesn't
+// make the whole loop sign afresh.
+type Spells {
+  count: Size = 0,
+  current: Size = 0,
+  neighbor: Identity? = none,
+  neighbor_spell: Size = 0,
+}
+
+fn Spells.begin(edit self) {
+  @count += 1
+  @current = @count
+}
+
+fn Spells.hear(edit self, neighbor: Identity?) {
+  if neighbor != @neighbor {
+    @begin()
+    @neighbor = neighbor
+    @neighbor_spell = @current
+  }
+
+  @current = @neighbor_spell
 }
 
 spec fn leaves_out(trail: [Entry], serial: Size) -> Bool {
@@ -72,7 +103,8 @@ fn Link.receive(edit self, heard: [u8], own_serial: Size) -> Bool {
   }
 
   is_news = @state is not :connected or trail != @trail
-  self = Link { state: :connected, trail, frame: copy heard }
+  @spells.hear(trail.last()?.identity)
+  self = Link { state: :connected, trail, frame: copy heard, spells: @spells }
   is_news
 }
 
@@ -81,7 +113,8 @@ fn Link.wait(edit self) -> Bool {
   if @state is :broken { return false }
   @silent_ticks += 1
   if @silent_ticks < patience { return false }
-  self = Link { state: :broken }
+  @spells.begin()
+  self = Link { state: :broken, spells: @spells }
   true
 }
 
@@ -95,10 +128,31 @@ fn Link.pass_on(edit self, own: Entry) -> List<u8> {
   encoded
 }
 
+// Times how long a node has seen an open loop's list, which it knows by its digest.
+type Watch {
+  digest: u64? = none,
+  ticks: Size = 0,
+  passed: u64? = none,  // the last one that it saw for long enough
+}
+
+// Returns whether the list has just been seen for long enough.
+fn Watch.tick(edit self) -> Bool {
+  if @digest is none { return false }
+  @ticks += 1
+  if @ticks < patience { return false }
+  @passed = @digest
+  true
+}
+
+fn Watch.see(edit self, digest: u64?) {
+  if digest != @digest { self = Watch { digest, passed: @passed } }
+}
+
 pub type Relay {
   pub readonly own: Entry,
   below: Link = Link {},
   above: Link = Link {},
+  watch: Watch = Watch {},
   pub readonly outlook: Outlook = :unsure,
   pub readonly sending: Frames = Frames {},
 }
@@ -131,8 +185,10 @@ pub fn Relay.receive(edit self, heard: Frames) -> Bool {
 
   is_news_below = @below.receive(heard.below, @own.identity.serial)
   is_news_above = @above.receive(heard.above, @own.identity.serial)
-  if is_news_below or is_news_above { @refresh() }
-  is_news_below or is_news_above
+  is_time_to_sign = @watch.tick()
+  is_news = is_news_below or is_news_above or is_time_to_sign
+  if is_news { @refresh() }
+  is_news
 }
 
 // Changes what this node says of itself.
@@ -148,10 +204,16 @@ fn Relay.refresh(edit self) {
   claim @own.identity == old @own.identity and @own.role == old @own.role
   claim is_true_to(@outlook, @own.identity, @own.role)
 
+  @own.spells = @below.spells.current + @above.spells.current
   chain = @chain()
-  signature = chain.map(seen => digest(seen.nodes))
+  digest = chain.map(seen => seen.digest())
+  has_to_wait = chain is some(seen) and seen.is_open_count() and digest != @watch.passed
+  @watch.see(if has_to_wait { digest } else { none })
+
+  signature = if has_to_wait { none } else { digest }
   @own.signature = signature
-  is_signed = @below.trail.all(entry => entry.signature == signature)
+  is_signed = signature is not none
+    and @below.trail.all(entry => entry.signature == signature)
     and @above.trail.all(entry => entry.signature == signature)
   @outlook = if chain is some(seen) and is_signed { seen.outlook() } else { :unsure }
   @sending = Frames { below: @above.pass_on(@own), above: @below.pass_on(@own) }
@@ -192,9 +254,14 @@ fn have_a_node_in_common(lower: [Entry], upper: [Entry]) -> Bool {
   upper.any(entry => serials.has(entry.identity.serial))
 }
 
+// Boards that are cut off from the controller learn nothing, so they needn't wait to agree on that.
+fn Chain.is_open_count(self) -> Bool { @gap is not none and @nodes[0].role is not :board(_) }
+
 // This leaves out what the boards remember, so that one's learning doesn't restart the count.
-fn digest(nodes: [Entry]) -> u64 {
-  crc.crc64(0, bytes.encode(nodes.map(entry => (entry.identity.serial, entry.identity.boot))))
+fn Chain.digest(self) -> u64 {
+  nodes = @nodes.map(entry => (entry.identity.serial, entry.identity.boot))
+  opening = @gap.map(gap => (gap, @nodes.map(entry => entry.spells)))
+  crc.crc64(0, bytes.encode((nodes, opening)))
 }
 
 fn Chain.outlook(self) -> Outlook {

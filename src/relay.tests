@@ -40,16 +40,16 @@ test "one break leaves the order whole, and every node knows where it is" {
   cut = each(0..4)
   var nodes = new_loop()
   run(edit nodes, each(0, 10))
-  run(edit nodes, patience + 10, [cut])
+  run(edit nodes, 2 * patience + 10, [cut])
   expected = ["[] | [1, 2, 3]", "[1] | [2, 3]", "[1, 2] | [3]", "[1, 2, 3] | []"][cut]
   expect nodes.all(node => seen_by(node) == expected)
 }
 
 test "two breaks cut off the boards between them, until one is mended" {
   var nodes = new_loop()
-  run(edit nodes, patience + 10, [1, 3])
+  run(edit nodes, 2 * patience + 10, [1, 3])
   expect nodes.map(seen_by) == ["[1] | []", "[1] | []", "cut_off", "cut_off"]
-  run(edit nodes, 10, [1])
+  run(edit nodes, patience + 10, [1])
   expect nodes.all(node => seen_by(node) == "[1] | [2, 3]")
 }
 
@@ -77,4 +77,40 @@ test "a controller with no boards hears only itself" {
   var nodes: List<Relay> = [new_node(0)]
   run(edit nodes, 2)
   expect seen_by(nodes[0]) == "[]"
+}
+
+test "an open loop is only believed once it has been seen for as long as a break takes" {
+  var nodes = new_loop()
+  run(edit nodes, 3 * patience, [1])
+  nodes[3] = new_node(9)
+  run(edit nodes, patience, [1])
+  expect nodes.all(node => node.outlook is :unsure)
+  run(edit nodes, 10, [1])
+  expect nodes.all(node => seen_by(node) == "[1] | [2, 9]")
+}
+
+test "a signature is no good once the loop has changed, even if it has changed back" {
+  var nodes = new_loop()
+  run(edit nodes, 3 * patience, [0])
+  earlier = nodes[2].own.signature
+  if each(true, false) {
+    run(edit nodes, 1)
+  } else {
+    nodes.insert(3, new_node(9))
+    run(edit nodes, 1, [0])
+    _ = nodes.remove(3)
+  }
+
+  run(edit nodes, 3 * patience, [0])
+  expect nodes.all(node => seen_by(node) == "[] | [1, 2, 3]")
+  expect nodes.all(node => node.own.signature != earlier)
+}
+
+test "a second break that passes doesn't make an open loop wait again" {
+  var nodes = new_loop()
+  run(edit nodes, 3 * patience, [0])
+  run(edit nodes, patience + 5, [0, 2])
+  expect nodes[0].outlook is :unsure
+  run(edit nodes, 10, [0])
+  expect nodes.all(node => seen_by(node) == "[] | [1, 2, 3]")
 }

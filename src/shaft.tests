@@ -104,12 +104,20 @@ test "a reboot doesn't interrupt the other landings" {
   shaft.set_cut(2, each(true, false))
   _ = shaft.settle()
   shaft.reboot(1)
-  for _ in 0..2 * patience {
+  for _ in 0..3 * patience {
     _ = shaft.tick()
     expect ["0-23", "0123"].has(shaft.served())
   }
 
   expect shaft.served() == "0123"
+}
+
+test "twelve new boards settle through 80% noise, with or without a break" {
+  var shaft = Shaft.new(12, each(1..=10))
+  shaft.noise = 80
+  for place in 0..12 { shaft.fit(place, none) }
+  shaft.set_cut(6, each(true, false))
+  expect shaft.served_once_settled() == "01234567891011"
 }
 
 test "a loop that's nearly all noise doesn't settle" {
@@ -123,7 +131,7 @@ const floors = 5
 
 type Place = Int where 0 <= it < floors
 type Cable = Int where 0 <= it <= floors
-type Pause = Int where 0 <= it <= 45
+type Pause = Int where 0 <= it <= 3 * patience
 type Noise = Int where 0 <= it <= 50
 
 type Action = replace(Place) | bypass(Place) | kill(Place) | cut(Cable) | mend(Cable) | flicker
@@ -249,7 +257,7 @@ test "no button calls the wrong floor after a swap, even if breaks hide one of t
   shaft.set_cut(each(lower_cut + 1..=floors), true)
   replaced = each(0..floors)
   if replaced != first and replaced != second { shaft.fit(replaced, none) }
-  shaft.run_and_watch(2 * patience)
+  shaft.run_and_watch(3 * patience)
 }
 
 test "with too many boards, no button calls the wrong floor after a swap of remembering boards" (
@@ -392,16 +400,16 @@ test "among moved and second-hand boards, a new one takes its floor unless anoth
 }
 
 test "a count that's under way can give a new board its floor before it hears of a spare" {
-  var shaft = Shaft.new(floors, 10)
-  shaft.noise = 2
+  var shaft = Shaft.new(floors, 1)
   shaft.set_cut(3, true)
   shaft.fit(3, none)
-  for _ in 0..40 { shaft.flicker() }
+  while shaft.board_at(3).relay.own.signature is none { _ = shaft.tick() }
+  for _ in 0..4 { _ = shaft.tick() }  // The last signature is now on its way round.
   shaft.fit(0, 3)
   shaft.fit(1, none)
   expect shaft.memories()[3] is none
 
-  while shaft.memories()[3] is none { _ = shaft.tick() }
+  while shaft.memories()[3] is none and shaft.ticks < 200 { _ = shaft.tick() }
   expect shaft.board_at(3).relay.outlook is :agreed(census)
     and census.boards.map(board => board.identity.serial) == [1, 2, 3, 6, 5]
   expect shaft.served_once_settled() == "-1234"
@@ -546,8 +554,7 @@ type Fault =
 data Condition { cut: Cable? = none, fault: Fault? = none }
 
 type Change = cut(Cable?) | fault(Fault?)
-type Spell = Int where 0 <= it <= 3 * patience
-type History = List<(Change, Spell)> where it.size <= 8
+type History = List<(Change, Pause)> where it.size <= 8
 
 // A burst of noise hides each repair, and is just too short to count as a break.
 type Disturbance = noise(Noise) | burst(Burst)
@@ -603,7 +610,7 @@ fn Shaft.run_in(edit self, condition: Condition, ticks: Int) {
 }
 
 // Starts with new boards, and checks every button on every tick.
-fn expect_no_wrong_floor_in(history: [(Change, Spell)], disturbance: Disturbance, seed: Int) {
+fn expect_no_wrong_floor_in(history: [(Change, Pause)], disturbance: Disturbance, seed: Int) {
   var shaft = Shaft.new(floors, seed), condition = Condition {}
   for place in 0..floors { shaft.fit(place, none) }
   if disturbance is :noise(percent) { shaft.noise = percent }
