@@ -891,3 +891,10 @@ test "a dead board that was replaced doesn't combine with a later unlisted landi
 
   with_tool(() => expect_trouble(steps, report, "--seed 323"))
 }
+
+test "a `#` in a name is refused, and doesn't cut the floor list short" with scenarios {
+  with_tool(() => {
+    expect run_command("", input: "# The tower\nfloors G 1 2 P#1 P#2\n")
+      == refusal("line 2: `P#1` has a `#` in it, but a comment can only start where a word could")
+  })
+}
