@@ -49,3 +49,38 @@ test mistake_in {
   "floors G 1\nskip 1 G"                   => "2: that would leave every floor skipped"
   "floors G 1\nunlisted M above G\nskip M" => "3: `M` isn't in the floor list"
 }
+
+// Returns a scenario that has every kind of word, with this for one of its lines.
+fn scenario_with(at: Int, line: Str) -> Text {
+  var lines = sample_lines
+  lines[at] = line
+  lines.join("\n")
+}
+
+const sample_lines: List<Text> = [
+  "floors G 10 P1 P2",
+  " unlisted M2\tabove 10 ",
+  "replace *",
+  "",
+  "spare M2 from P2",
+  "skip 10 P1",
+  "wait 100",
+]
+
+// Returns the scenario, or the number of the line that's refused.
+fn reading_of(text: Str) -> (Scenario?, Size?) {
+  scenario = parse(text) catch mistake { return (none, mistake.line_number) }
+  (scenario, none)
+}
+
+test "a `#` anywhere starts a comment if a word could start there, and is refused if not" {
+  at = each(0..sample_lines.size)
+  line = sample_lines[at]
+  column = each(0..=line.size)
+  marked = scenario_with(at, line[..column] + each("#", "##", "#x#y #") + line[column..])
+  if column == 0 or line[column - 1].is_space() {
+    expect reading_of(marked) == reading_of(scenario_with(at, line[..column]))
+  } else {
+    expect reading_of(marked) == (none, Size(at + 1))
+  }
+}
