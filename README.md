@@ -31,7 +31,8 @@ then be at home, so check which floor each is on before you move either.
 The exit code is 0 if the last report finds the shaft sound, 1 if it needs a mechanic, 2 for a wrong
 scenario or option, 3 if output was lost, and 141 if its reader closed the pipe.
 
-A scenario has one step on each line, and `#` starts a comment. Time passes only in the last three.
+A scenario has one step on each line. A `#` starts a comment where a word could start. Outside a comment, one
+that's inside a word or at its end makes a wrong scenario. Time passes only in the last three steps.
 
 | Step | What happens |
 |-|-|

@@ -36,9 +36,7 @@ pub fn parse(text: Str) -> Scenario {
   var building = Building {}, lines = List<Line>(), number = 0
   for line in text.lines() {
     number += 1
-    words = line.cut('#').0.words().list()
-    if words.is_empty() { continue }
-    steps = building.read(words) catch refusal {
+    steps = building.read(words_before_comment(line)) catch refusal {
       fail Mistake { line_number: number, message: refusal.message }
     }
 
@@ -52,7 +50,24 @@ pub fn parse(text: Str) -> Scenario {
 
 const no_floors = "a scenario begins with its floor list, as in `floors G 1 2`"
 
+fn words_before_comment(line: Str) -> List<Str> {
+  var words = List<Str>()
+  for word in line.words() {
+    if word.starts_with("#") { break }
+    if word.has('#') {
+      fail Refusal {
+        message: "`{word}` has a `#` in it, but a comment can only start where a word could",
+      }
+    }
+
+    words.push(word)
+  }
+
+  words
+}
+
 fn Building.read(edit self, words: [Str]) -> List<Step> {
+  if words.is_empty() { return [] }
   if @floors.is_empty() {
     if words[0] != "floors" or words.size == 1 { fail Refusal { message: no_floors } }
     for name in words[1..] { @add_landing(@landings.size, name) }

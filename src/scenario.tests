@@ -54,7 +54,7 @@ test mistake_in {
 fn scenario_with(at: Int, line: Str) -> Text {
   var lines = sample_lines
   lines[at] = line
-  lines.join("\n")
+  lines.join("\n") + "\n"
 }
 
 const sample_lines: List<Text> = [
