@@ -898,3 +898,92 @@ test "a `#` in a name is refused, and doesn't cut the floor list short" with sce
       == refusal("line 2: `P#1` has a `#` in it, but a comment can only start where a word could")
   })
 }
+
+test "a dead board's floor is logged as unreachable, until it's skipped" with scenarios {
+  steps = """
+    floors G 1 2 3
+    kill 1
+    wait 300
+    report
+    skip 1
+    wait 300
+    """
+
+  report = """
+    Report 1, at tick 333
+    Floor  Board  State
+    3      #4     in service
+    2      #3     in service
+    1      ?      unreachable, condition unknown
+    G      #1     in service
+    Short count: 3 boards answered for a list of 4 floors.
+    Inspect the cable between floor G and floor 2. It may have more than one break, or a dead board.
+    Working (3): G, 2, 3
+    Faulty (0): none
+    Unreachable (1): 1
+
+    Report 2, at tick 666
+    Floor  Board  State
+    3      #4     in service
+    2      #3     in service
+    1      ?      unreachable, condition unknown
+    G      #1     in service
+    Inspect the cable between floor G and floor 2. It may have more than one break, or a dead board.
+    Working (3): G, 2, 3
+    Faulty (0): none
+
+    """
+
+  with_tool(() => expect_log(steps, 1, report))
+}
+
+test "the log's unreachable line leaves out a skipped floor between two breaks" with scenarios {
+  steps = """
+    floors G 1 2 3 4 5 6 7 8
+    bypass 2
+    skip 2
+    swap 7 8
+    cut above G
+    cut above 5
+    wait 300
+    report
+    mend above 5
+    wait 300
+    """
+
+  report = """
+    Report 1, at tick 333
+    Floor   Board  State
+    8       #8     out of service: remembers floor 7
+    7       #9     out of service: remembers floor 8
+    6       #7     in service
+    1 to 5  ?      unreachable, condition unknown
+    G       #1     in service
+    Short count: 4 boards answered for a list of 9 floors, with 1 skipped.
+    Swapped: boards #9 and #8, which belong on floors 8 and 7.
+    Inspect the cable between floor G and floor 6. It may have more than one break, or a dead board.
+    Working (2): G, 6
+    Faulty (2): 7, 8
+    Unreachable (4): 1, 3 to 5
+
+    Report 2, at tick 666
+    Floor  Board  State
+    8      #8     out of service: remembers floor 7
+    7      #9     out of service: remembers floor 8
+    6      #7     in service
+    5      #6     in service
+    4      #5     in service
+    3      #4     in service
+    2      -      skipped
+    1      #2     in service
+                  -- break --
+    G      #1     in service
+    Swapped: boards #9 and #8, which belong on floors 8 and 7.
+    Inspect the cable between floor G and floor 1.
+    Working (6): G, 1, 3 to 6
+    Faulty (2): 7, 8
+
+    """
+
+  with_tool(() => expect_log(steps, 1, report))
+}
