@@ -635,13 +635,25 @@ test "whatever is wrong, the log has the floors that a mechanic would pick out o
 
   page = text(census, names)
   in_service = floors_with_state(page, "in service")
-  left_out =
-    floors_with_state(page, "skipped") + floors_with_state(page, "unreachable, condition unknown")
+  hidden = floors_with_state(page, "unreachable, condition unknown")
+  left_out = floors_with_state(page, "skipped") + hidden
 
-  [working, faulty] = site_log(census, names).lines() else panic("the log has two lines")
+  log = site_log(census, names)
+  lines = log.lines()
+  [working, faulty, ..] = lines else panic("the log has at least two lines")
   expect floors_logged(working, "Working") == names.filter(name => in_service.has(name))
   expect floors_logged(working, "Working").size == in_service.size
   expect floors_logged(working, "Working").all(name => not left_out.has(name))
   expect floors_logged(faulty, "Faulty")
     == names.filter(name => not in_service.has(name) and not left_out.has(name))
+
+  // Each floor that isn't skipped is on exactly one line.
+  logged = lines.flat_map(line => floors_logged(line, line.cut(' ').0))
+  for floor, name in names {
+    expect logged.count(other => other == name) == Int(not skipped.has(floor))
+  }
+
+  unreachable = hidden.filter(name => not skipped.any(floor => names[floor] == name))
+  expect lines.size == if unreachable.is_empty() { 2 } else { 3 }
+  if lines.get(2) is some(line) { expect floors_logged(line, "Unreachable") == unreachable }
 }
