@@ -1,12 +1,7 @@
 # Notes
 
 ## Open questions about the spec
-- **How should the site log show an unreachable floor?** The ticket on the log says that a floor which isn't
-  in service goes down as faulty. But rule 6 says that boards between two breaks are never called working or
-  faulty, and SPEC.md that their condition is unknown. The rule is kept, so the floors in the table's
-  "unreachable" row are on neither line. After `floors G 1 2 3 4`, `cut above G` and `cut below 4`, the log
-  says `Working (2): G, 4` and `Faulty (0): none`. The same goes for a dead board, which looks like two
-  breaks. A third line, such as `Unreachable (3): 1 to 3`, would keep the rule and get them into the log.
+There are none.
 
 ## Rules that must always hold
 1. A new board never guesses. It takes a floor only when the counts and its known neighbors leave
@@ -64,10 +59,11 @@
     floor isn't one of them, and has its own row.
 20. A board beside an opening isn't measured from one that remembers a skipped floor, since that floor says
     nothing about its place. Such a board does count as the last remembering one before an opening.
-21. The site log calls a floor working exactly when the table shows it in service, and never lists a floor
-    twice. It calls every other floor faulty, unless that's skipped or, by rule 6, unreachable.
+21. The site log has each floor that isn't skipped on exactly one line. It calls a floor working exactly when
+    the table shows it in service, and unreachable exactly when it's in the table's unreachable row. It calls
+    the rest faulty.
 22. The table, the lines under it, the ticks and the exit code are the same with `--log` as without. The
-    option only adds its two lines, to the end of each report whose count settled.
+    option only adds its lines, to the end of each report whose count settled.
 23. Two faults that were never there together never give a board a wrong floor. So one that I've repaired
     doesn't combine with one that comes later, with any seed. Noise that silences a cable for 32 ticks is a
     break, here too.
@@ -110,7 +106,7 @@
 - The unreachable floors are found on the whole list, since a skipped floor may hold a dead board.
 - Each skipped floor that isn't among them has a row, just below the lowest row that starts at a higher
   floor, or else at the top. A `?` or a break starts at no floor.
-- A floor in the unreachable row is on neither line of the site log, even if a board's row allows it too.
+- A floor in the unreachable row is logged as unreachable, even if a board's row allows it too.
 - A count is short or contradictory by the floors that aren't skipped, and its line says how many are.
 - `skip` and `unskip` restart the controller, even if they change nothing. Naming no floor, naming one that
   isn't in the floor list, or leaving every floor skipped is a wrong scenario.

@@ -27,7 +27,7 @@ If the table leaves either board's floor in doubt, the line says "Possibly swapp
 then be at home, so check which floor each is on before you move either.
 
 `tmp/main examples/tour.txt` shows each kind of trouble in turn, `--seed N` chooses other noise, and
-`--log` adds two lines for the site log to each report. They can be given in any order.
+`--log` adds lines for the site log to each report. They can be given in any order.
 The exit code is 0 if the last report finds the shaft sound, 1 if it needs a mechanic, 2 for a wrong
 scenario or option, 3 if output was lost, and 141 if its reader closed the pipe.
 
@@ -54,8 +54,8 @@ that's inside a word or at its end makes a wrong scenario. Time passes only in t
 A shaft of 163 floors settles in a few seconds, and one of 400 in under a minute. Twelve floors still
 settle with 80% noise.
 
-## Two lines for the site log
-With `--log`, each report whose count settled ends with two more lines. For the shaft above, they are:
+## Lines for the site log
+With `--log`, each report whose count settled ends with two or three more lines. For the shaft above, they are:
 
 ```
 Working (3): 1, 3, 4
@@ -67,9 +67,17 @@ or otherwise not in service. Skipped floors and unlisted landings are left out. 
 the line has, and an empty one reads `Faulty (0): none`. Floors go from the bottom up, and three or more that
 follow each other in the floor list are written as their ends, as in `G to 2, 5`.
 
-**Unreachable floors are on neither line,** since their condition is unknown. A dead board is unreachable too.
-So `Faulty (0): none` doesn't mean that the shaft is sound. If the table has an unreachable row, copy that into
-the log as well.
+**Unreachable floors get a third line,** since their condition is unknown. It has the floors of the table's
+unreachable row, less any that are skipped, and isn't printed if that leaves none. A dead board is unreachable
+too, so after `floors G 1 2 3` and `kill 1`, the log says:
+
+```
+Working (3): G, 2, 3
+Faulty (0): none
+Unreachable (1): 1
+```
+
+Each floor that isn't skipped is on exactly one line.
 
 ## Skipping a floor
 A replacement beside a bypassed landing can't tell which of the two floors it's on. Skip the bypassed floor,
@@ -187,9 +195,11 @@ skipped floor counts as being on an unlisted landing.
 
 **The floors that are picked for the site log**
 - A floor is working just when a board in the count is in service on it. Every other floor is faulty, unless
-  it's skipped or unreachable, and then it's neither.
-- No floor is picked twice, and they go from the bottom up. A line's runs have just its floors, and no two of
-  them overlap or could be joined. Putting them into words is only tested.
+  it's skipped or unreachable, and then it's neither. The third line has just the unreachable floors that aren't
+  skipped.
+- Each floor that isn't skipped is picked for exactly one line, and a skipped one for none. They go from the
+  bottom up. A line's runs have just its floors, and no two of them overlap or could be joined. Putting them
+  into words is only tested.
 
 **A running board,** whatever frames it hears
 - Each time that it hears of an agreed count, it follows the rules above for its own place in it. If they

@@ -66,6 +66,10 @@ pub fn opening(census: Census) -> Opening? {
     open.unreachable.high == census.floor_count - 1
   }
 
+  claim if result is some(open) {
+    open.unreachable.low >= 0 and open.unreachable.high < census.floor_count
+  }
+
   // They stop short of every floor that's in service, on each side.
   claim if result is some(open) and census.gap is some(gap) {
     every at, board in census.boards {
@@ -179,11 +183,28 @@ pub fn faulty_floors(census: Census) -> List<Int> {
     .filter(floor => not (unreachable is some(span) and span.has(floor)))
 }
 
+// Returns the floors that are out of reach, from the bottom up, apart from those that are skipped.
+pub fn unreachable_floors(census: Census) -> List<Int> {
+  claim are_rising(result)
+  claim every floor: Int {
+    result.has(floor)
+      == (opening(census) is some(open)
+        and open.unreachable.has(floor)
+        and not census.skips.has(floor))
+  }
+
+  open = opening(census) else return []
+  List
+    .filled_by(census.floor_count, floor => floor)
+    .filter(floor => open.unreachable.has(floor) and not census.skips.has(floor))
+}
+
 fn is_served(census: Census, floor: Int) -> Bool {
   census.boards.any(board => board.landing.status is :decided(:serves(served)) and served == floor)
 }
 
 // No floor is both working and faulty, and one that's skipped or called unreachable is neither.
+// Each that isn't skipped is on exactly one of the log's lines, and a skipped one is on none.
 pub proof fn the_log_agrees_with_the_count(census: Census, floor: Int) {
   require if census.gap is some(gap) { gap <= census.boards.size }
   require every at in 0..census.boards.size {
@@ -197,6 +218,13 @@ pub proof fn the_log_agrees_with_the_count(census: Census, floor: Int) {
   claim if census.skips.has(floor)
       or (opening(census) is some(open) and open.unreachable.has(floor)) {
     not working_floors(census).has(floor) and not faulty_floors(census).has(floor)
+  }
+
+  claim if working_floors(census) returns working
+      and faulty_floors(census) returns faulty
+      and unreachable_floors(census) returns unreachable {
+    Int(working.has(floor)) + Int(faulty.has(floor)) + Int(unreachable.has(floor))
+      == Int(0 <= floor < census.floor_count and not census.skips.has(floor))
   }
 
   // No board in service is missed, since none serves a floor that's beyond the list.

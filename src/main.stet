@@ -12,7 +12,7 @@ import ./scenario
 data Options {
   scenario: cli.File?,  // standard input is read if there's none
   seed: Int = 1,        // chooses the noise and the random reboots
-  log: Bool,            // ends each report with the working and the faulty floors, for the site log
+  log: Bool,            // ends each report with a site log: working, faulty and unreachable floors
 }
 
 Options is cli.Cli { scenario as "SCENARIO", seed as "--seed N" }

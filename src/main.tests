@@ -767,6 +767,7 @@ test "the log calls the floors between two breaks neither working nor faulty" wi
     Inspect the cable between floor G and floor 4. It may have more than one break, or a dead board.
     Working (2): G, 4
     Faulty (0): none
+    Unreachable (3): 1 to 3
 
     """
 
@@ -774,7 +775,7 @@ test "the log calls the floors between two breaks neither working nor faulty" wi
 }
 
 fn is_log_line(line: Str) -> Bool {
-  line.starts_with("Working (") or line.starts_with("Faulty (")
+  ["Working", "Faulty", "Unreachable"].any(label => line.starts_with("{label} ("))
 }
 
 test "`--log` changes nothing else that's printed, nor the exit code" with scenarios {
@@ -788,8 +789,11 @@ test "`--log` changes nothing else that's printed, nor the exit code" with scena
   })
 }
 
-test "the help gives `--log`" with scenarios {
-  with_tool(() => { expect run_command("--help").stdout.contains("--log") })
+test "the help gives `--log`, and its three lines" with scenarios {
+  with_tool(() => {
+    help = run_command("--help").stdout
+    for word in ["--log", "working", "faulty", "unreachable"] { expect help.contains(word) }
+  })
 }
 
 test "new boards learn no floor from a wrong skip that comes just after a repair" with scenarios {

@@ -192,10 +192,13 @@ fn one_of(floors: Span?, skips: Skips, names: [Text]) -> Text {
   }
 }
 
-// Returns the two lines for the mechanic's site log.
+// Returns the lines for the mechanic's site log. The third is left out if it would have no floors.
 pub fn site_log(census: Census, names: [Text]) -> Text {
-  log_line("Working", diagnosis.working_floors(census), names)
+  var log = log_line("Working", diagnosis.working_floors(census), names)
     + log_line("Faulty", diagnosis.faulty_floors(census), names)
+  unreachable = diagnosis.unreachable_floors(census)
+  if not unreachable.is_empty() { log.add(log_line("Unreachable", unreachable, names)) }
+  log
 }
 
 fn log_line(label: Str, floors: [Int], names: [Text]) -> Text {

@@ -20,8 +20,9 @@ grep -qF 'Swapped: boards #313 and #170, which belong on floors 150 and 7.' out
 grep -qF 'Inspect the cable between floor 80 and floor 100.' out
 grep -qxF 'Working (163): 1 to 163' out
 grep -qxF 'Faulty (0): none' out
-[ "$(tail -n 2 out)" = 'Working (142): 1 to 6, 8 to 80, 100 to 149, 151 to 163
-Faulty (2): 7, 150' ]
+[ "$(tail -n 3 out)" = 'Working (142): 1 to 6, 8 to 80, 100 to 149, 151 to 163
+Faulty (2): 7, 150
+Unreachable (19): 81 to 99' ]
 
 # With every third landing bypassed and skipped, new boards learn all the other floors.
 {
