@@ -347,19 +347,19 @@ test "new boards take their floors once the misplaced known neighbor is wiped" w
 test "a misplaced known neighbor holds back every new board in a short count too" with scenarios {
   report = """
     Report 1, at tick 54
-    Floor   Board  State
-    7       -      no board on the loop
-    6       #7     in service
-    5 or 6  #11    unassigned: its count contradicts what others remember
-    4       #5     in service
-    3 or 4  #12    out of service: remembers floor 1
-    2 or 3  #10    unassigned: its count contradicts what others remember
-    1 or 2  #9     unassigned: its count contradicts what others remember
-    G       #1     in service
+    Floor  Board  State
+    7      -      no board on the loop
+    6      #7     in service
+    5      #11    unassigned: its count contradicts what others remember
+    4      #5     in service
+    3      #12    out of service: remembers floor 1
+    2      #10    unassigned: its count contradicts what others remember
+    1      #9     unassigned: its count contradicts what others remember
+    G      #1     in service
     Short count: 7 boards answered for a list of 8 floors.
     Contradiction: the floors that other boards remember leave none for board #9.
     Contradiction: the floors that other boards remember leave none for board #10.
-    Misplaced: board #12 remembers floor 1, but the count puts it on 3 or 4.
+    Misplaced: board #12 remembers floor 1, but the count puts it on 3.
     Contradiction: the floors that other boards remember leave none for board #11.
 
     """
@@ -990,4 +990,67 @@ test "the log's unreachable line leaves out a skipped floor between two breaks" 
     """
 
   with_tool(() => expect_log(steps, 1, report))
+}
+
+test "a board's row doesn't offer the floors that others serve" with scenarios {
+  steps = """
+    floors G 1 2 3 4 5 6
+    bypass G
+    bypass 1
+    replace 4
+    spare 6 from 4
+    cut above 4
+    wait 300
+    """
+
+  report = """
+    Report 1, at tick 333
+    Floor  Board  State
+    6      #9     out of service: remembers floor 4
+    5      #6     in service
+                  -- break --
+    4      #8     unassigned: its count contradicts what others remember
+    3      #4     in service
+    2      #3     in service
+    1      -      no board on the loop
+    G      -      no board on the loop
+    Short count: 5 boards answered for a list of 7 floors.
+    Contradiction: the floors that other boards remember leave none for board #8.
+    Misplaced: board #9 remembers floor 4, but the count puts it on 6.
+    Inspect the cable between floor 4 and floor 5.
+    Working (3): 2, 3, 5
+    Faulty (4): G, 1, 4, 6
+
+    """
+
+  with_tool(() => expect_log(steps, 1, report))
+}
+
+test "narrower rows can show a swapped pair, though one is a known neighbor" with scenarios {
+  steps = """
+    floors G 1 2 3 4 5
+    swap 1 2
+    swap G 3
+    replace G #3 failed, see job#12
+    bypass 5
+    wait 300
+    """
+
+  report = """
+    Report 1, at tick 333
+    Floor  Board  State
+    5      -      no board on the loop
+    4      #5     in service
+    3      #1     out of service: remembers floor G
+    2      #2     out of service: remembers floor 1
+    1      #3     out of service: remembers floor 2
+    G      #7     unassigned: its count contradicts what others remember
+    Short count: 5 boards answered for a list of 6 floors.
+    Swapped: boards #3 and #2, which belong on floors 2 and 1.
+    Contradiction: the floors that other boards remember leave none for board #7.
+    Misplaced: board #1 remembers floor G, but the count puts it on 3.
+
+    """
+
+  with_tool(() => expect_trouble(steps, report))
 }
