@@ -246,6 +246,20 @@ pub proof fn whereabouts_are_true(census: Census, actual: [Int], at: Size) {
   placement.the_true_floor_is_never_ruled_out(census.roll(), actual, at)
 }
 
+// No board's row offers a floor that another board serves, whatever the boards remember.
+pub proof fn no_row_offers_a_served_floor(census: Census, at: Size, other: Size, floor: Size) {
+  require at < census.boards.size, other < census.boards.size, at != other
+  require every position in 0..census.boards.size {
+    census.roll().decide(position) returns _
+      and if census.boards[position].landing.status is :decided(verdict) {
+        verdict == census.roll().decide(position)
+      }
+  }
+
+  require census.boards[other].landing.status == :decided(:serves(floor))
+  claim if whereabouts(census, at) is some(span) { not span.has(floor) }
+}
+
 // A floor that's really between the two sides of the opening is called unreachable. It isn't called
 // bypassed, working or faulty, and no board is placed on it.
 pub proof fn a_hidden_floor_is_only_called_unreachable(

@@ -1,3 +1,4 @@
+import ./frame
 import ./shaft { Shaft }
 
 const names: List<Text> = ["B", "G", "1", "2", "3"]
@@ -656,4 +657,77 @@ test "whatever is wrong, the log has the floors that a mechanic would pick out o
   unreachable = hidden.filter(name => not skipped.any(floor => names[floor] == name))
   expect lines.size == if unreachable.is_empty() { 2 } else { 3 }
   if lines.get(2) is some(line) { expect floors_logged(line, "Unreachable") == unreachable }
+}
+
+// Returns the count that boards with these memories would settle on.
+fn census_of(memories: List<Size?>, gap: Size?, skips: Skips) -> Census {
+  roll = placement.Roll { floor_count: names.size, memories, gap, skips }
+  boards = List.filled_by(memories.size, at => relay.Member {
+    identity: frame.Identity { serial: at + 1, boot: 0 },
+    landing: frame.Landing { memory: memories[at], status: :decided(roll.decide(at)) },
+  })
+
+  Census { floor_count: names.size, boards, gap, skips }
+}
+
+// A slow model of a board's row: the floors of its own verdict that fit each board in service.
+fn floors_that_fit(census: Census, at: Size) -> List<Int> {
+  listed = List.filled_by(names.size, floor => floor).filter(floor => not census.skips.has(floor))
+  span = match census.boards[at].landing.status {
+    :decided(:serves(floor)) => return [floor]
+    :decided(:ambiguous(floors) | :disputed(floors)) => floors
+    else => census.roll().counted_span(at)
+  }
+
+  var fitting = listed.filter(floor => span.has(floor))
+  for other, board in census.boards {
+    :decided(:serves(served)) = board.landing.status else continue
+    fitting.retain(floor => {
+      (low, high) = if other < at { (Int(served), floor) } else { (floor, Int(served)) }
+      low < high and listed.count(between => low < between < high) >= (at - other).abs() - 1
+    })
+  }
+
+  // Only too many boards leave a board with no floor at all.
+  expect fitting.is_empty() == (census.boards.size > listed.size)
+  fitting
+}
+
+fn expect_rows_to_fit(census: Census) {
+  page = text(census, names)
+  for at in 0..census.boards.size {
+    row: Text = match floors_that_fit(census, at).map(floor => names[floor]) {
+      [] => "?"
+      [only] => only
+      [low, high] => "{low} or {high}"
+      several => "one of {several[0]} to {several[several.size - 1]}"
+    }
+
+    board = serial(census, at)
+    expect floor_shown(page, board) == row
+    for line in page.lines().filter(line => line.starts_with("Misplaced: board {board} ")) {
+      expect line.ends_with("the count puts it on {row}.")
+    }
+  }
+}
+
+test "in every count of four boards, a row has just the floors that fit the boards in service" {
+  for choice in 0..(names.size + 1).pow(4) {
+    digits = List.filled_by(4, at => choice / (names.size + 1).pow(at) % (names.size + 1))
+    expect_rows_to_fit(census_of(digits.map(digit => Size.of(digit - 1)), none, Skips {}))
+  }
+}
+
+type Memories = List<Place?> where it.size <= 6
+
+test "with skips or an opening too, a row has just the floors that fit the boards in service" (
+  memories: Memories,
+  below: Cable?,
+  skipped: Skipped,
+) {
+  gap = below.map(count => Size(min(count, memories.size)))
+  skips = Skips.of(skipped.map(floor => Size(floor)))
+  expect_rows_to_fit(
+    census_of(memories.map(memory => memory.map(floor => Size(floor))), gap, skips)
+  )
 }
