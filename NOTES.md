@@ -67,6 +67,10 @@ There are none.
 23. Two faults that were never there together never give a board a wrong floor. So one that I've repaired
     doesn't combine with one that comes later, with any seed. Noise that silences a cable for 32 ticks is a
     break, here too.
+24. No board's row offers a floor that another board serves. A row keeps only the floors that fit each board
+    in service: on the proper side of it, with a floor that isn't skipped for every board in between. A `?`
+    stays. The other rows, the lines under the table and the log follow these rows, but they have no say in
+    which boards serve, learn or are known neighbors.
 
 ## Other rules that a user would notice
 - Where the table shows a single floor for each of two boards, they're called swapped exactly when each
@@ -80,19 +84,21 @@ There are none.
 - A board serves no floor from a reboot until it's in an agreed count, or while it's cut off from the
   controller. Another board's reboot doesn't interrupt it.
 - A board isn't a known neighbor if putting the remembered floors in order would change its own, if it
-  shares its memory with another, or if it's in either kind of pair. It serves its floor only if the
-  counts and the known neighbors put it exactly there.
+  shares its memory with another, or if the count is full and it has changed places with another. It serves
+  its floor only if the counts and the known neighbors put it exactly there. So it may stay out of service, as
+  "Unconfirmed", though the boards in service leave its row with just its own floor.
 - The same goes for the last remembering board before an opening, in a short count, if its floor
   needs a bypass between it and the nearest board behind it that's in order. It may have been swapped
   with an unreachable board.
 - A board that remembers a skipped floor keeps its memory, serves nothing and is never a known neighbor. It
   still takes part when the remembered floors are put in order. Unless it's in a pair, it gets a "Skipped
   floor" line. No row allows its floor, so it's only ever paired with a board whose row is `?`.
-- Any other board with a memory is a known neighbor, even one that's called misplaced.
+- Any other board with a memory is a known neighbor, even one that's called misplaced. So may one that's
+  called swapped, if only the boards in service narrow the pair's rows to single floors.
 - Known neighbors are chosen afresh in each count. A floor that one new board learns can put a misplaced
   board in order, which then holds back any that haven't yet learned theirs.
 - A new board that's held back by what the others remember gets a "Contradiction" line, and its row has the
-  floors that the counts alone allow.
+  floors that the counts and the boards in service allow, even if that's just one.
 - In a short count, two known neighbors may have more boards than floors between them. If the counts allow
   each its floor, both stop, as either may have been moved, and no new board takes a floor. So one moved
   board can stop every board from there to a missing landing.

@@ -23,7 +23,8 @@ Swapped: boards #3 and #1, which belong on floors 2 and G.
 Inspect the cable between floor 3 and floor 4.
 ```
 
-If the table leaves either board's floor in doubt, the line says "Possibly swapped". One of the two may
+A board's row has only the floors that fit the boards in service, so it never offers one that's taken.
+If the table leaves either swapped board's floor in doubt, the line says "Possibly swapped". One of the two may
 then be at home, so check which floor each is on before you move either.
 
 `tmp/main examples/tour.txt` shows each kind of trouble in turn, `--seed N` chooses other noise, and

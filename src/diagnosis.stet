@@ -10,14 +10,25 @@ pub data Opening { below: Size?, above: Size?, unreachable: Span }
 // Returns the floors that a board may be on, or none if the count says nothing about that. It can't
 // be on a skipped one among them.
 pub fn whereabouts(census: Census, at: Size) -> Span? {
-  span = match census.boards[at].landing.status {
-    :decided(:serves(floor)) => Span { low: floor, high: floor }
+  own = match census.boards[at].landing.status {
+    :decided(:serves(floor)) => return Span { low: floor, high: floor }
     :decided(:ambiguous(floors) | :disputed(floors)) => floors
     :decided(:counts_conflict | :neighbors_conflict) | :counting | :cut_off =>
       census.roll().counted_span(at)
   }
 
+  // A board that can't rely on its known neighbors goes by the counts alone, which may allow it
+  // floors that others serve.
+  room = census.roll().span_among(served_floors(census), at)
+  span = Span { low: max(own.low, room.low), high: min(own.high, room.high) }
   if span.is_empty() { none } else { span }
+}
+
+// Returns the floor that each board serves.
+fn served_floors(census: Census) -> List<Size?> {
+  census.boards.map(board => {
+    if board.landing.status is :decided(:serves(floor)) { floor } else { none }
+  })
 }
 
 // Whether the count allows the board at `at` to be below this floor.

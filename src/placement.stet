@@ -155,6 +155,31 @@ fn Roll.possible_ranks(self, known: [Size?], at: Size) -> Span {
   span
 }
 
+// Whether the board at `at` could be on this floor, with a floor for each board between it and one
+// that's in service. `served` has the floor that each board serves.
+pub spec fn fits_among(roll: Roll, served: [Size?], at: Int, floor: Int) -> Bool {
+  is_counted(roll, at, rank_of(roll.skips, floor)) and every other, service in served {
+    if service is some(own) {
+      leaves_room(roll.skips.rank(own), at - other, rank_of(roll.skips, floor))
+    }
+  }
+}
+
+// Returns the floors that fit like that. It's only for the report, and no verdict depends on it.
+pub fn Roll.span_among(self, served: [Size?], at: Size) -> Span {
+  require at < @memories.size
+  claim result.is_empty() or ends_are_listed(self, result)
+  claim every floor: Int {
+    if floor >= 0 and not @skips.has(floor) {
+      result.has(floor) == fits_among(self, served, at, floor)
+    }
+  }
+
+  proof skips.ranks_rise(@skips)
+  ranks = served.map(service => service.map(floor => @skips.rank(floor)))
+  @floors_at(@possible_ranks(ranks, at))
+}
+
 // Going up the shaft, the number of landings that are missing below each board can only grow.
 fn Roll.neighbors_agree(self, known: [Size?]) -> Bool {
   claim result == are_in_agreement(self, known)

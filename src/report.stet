@@ -136,14 +136,15 @@ fn misfit(census: Census, at: Size, names: [Text]) -> Text? {
     return "Contradiction: the floors that other boards remember leave none for {board}."
   }
 
-  :decided(:disputed(span)) = landing.status else return none
+  if landing.status is not :decided(:disputed(_)) { return none }
   memory = "{board} remembers floor {remembered(census, at, names)}"
   if remembers_skipped(census, at) {
     "Skipped floor: {memory}. Unskip that floor if the board is on it, or else wipe the board."
-  } else if span.is_empty() or (landing.memory is some(floor) and span.has(floor)) {
-    "Unconfirmed: {memory}, but the boards in reach leave that in doubt."
-  } else {
+  } else if diagnosis.whereabouts(census, at) is some(span)
+      and not (landing.memory is some(floor) and span.has(floor)) {
     "Misplaced: {memory}, but the count puts it on {one_of(span, census.skips, names)}."
+  } else {
+    "Unconfirmed: {memory}, but the boards in reach leave that in doubt."
   }
 }
 

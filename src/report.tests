@@ -382,13 +382,13 @@ test "a floor that's in service isn't also called unreachable" {
   shaft.set_cut(5, true)
   census = shaft.settle() else panic("a quiet loop settles")
   expect text(census, floors).lines()[..7].join("\n") == """
-    Floor          Board  State
-    6              #9     out of service: remembers floor 4
-    5              #6     in service
-    4              ?      unreachable, condition unknown
-    one of 2 to 4  #8     unassigned: its count contradicts what others remember
-    3              #4     in service
-    2              #3     in service
+    Floor  Board  State
+    6      #9     out of service: remembers floor 4
+    5      #6     in service
+                  -- break --
+    4      #8     unassigned: its count contradicts what others remember
+    3      #4     in service
+    2      #3     in service
     """
 }
 
