@@ -23,9 +23,9 @@ Swapped: boards #3 and #1, which belong on floors 2 and G.
 Inspect the cable between floor 3 and floor 4.
 ```
 
-A board's row has only the floors that fit the boards in service, so it never offers one that's taken.
-If the table leaves either swapped board's floor in doubt, the line says "Possibly swapped". One of the two may
-then be at home, so check which floor each is on before you move either.
+If the table leaves either board's floor in doubt, the line says "Possibly swapped". One of the two may
+then be at home, so check which floor each is on before you move either. A board's row has only the floors
+that fit the boards in service, so it never offers one that's taken.
 
 `tmp/main examples/tour.txt` shows each kind of trouble in turn, `--seed N` chooses other noise, and
 `--log` adds lines for the site log to each report. They can be given in any order.
@@ -163,8 +163,9 @@ skipped floor counts as being on an unlisted landing.
   wrong one or has its true one ruled out, however many landings are missing.
 
 **Known neighbors**
-- They are exactly the boards that NOTES.md describes. A board that's called swapped, even possibly, is
-  never one.
+- They are exactly the boards that NOTES.md describes. A board that's called possibly swapped is never one. Nor
+  is one that's called swapped, unless the boards in service have narrowed its row or its partner's, which they
+  never do in a full count.
 - If the only mix-ups are swaps among the remembering boards in the count, no moved board is one.
 - If the boards that remember a floor are on it, and no landing is unlisted, each is a known neighbor and
   stays in service. The exception is the last of them on either side of a break, if a landing is missing
@@ -179,6 +180,9 @@ skipped floor counts as being on an unlisted landing.
   landing, can leave no trace in the count. Rule 3 in NOTES.md names that limit.
 
 **What the controller concludes**
+- No board's row has a floor that another board serves, whatever they remember. The row of one that's out of
+  service has just those of the floors left by its own verdict that are on the proper side of each board in
+  service, with a floor for every board in between.
 - Two boards that the count puts on one floor each are paired as swapped just when each remembers the
   other's floor. No pair has a board that remembers a floor which the count rules out for the other.
 - A pair's line begins with "Swapped" just when each of its boards has a single floor, and remembers the
@@ -220,7 +224,9 @@ skipped floor counts as being on an unlisted landing.
 - That a skip reaches the boards, outlasts reboots and never gets into a count that began without it.
   Generated runs bypass, skip and refit landings at any moment, and check every board on every tick.
 - That a board which remembers a skipped floor is named, and that a swap with it is noticed.
-- That the rows are narrow enough for a bypassed floor to be found.
+- That the rows are narrow enough for a bypassed floor to be found, and that only too many boards leave one
+  with a `?`. The printed rows are compared with a slow model, for every count of four boards on five floors and
+  for drawn ones with skips and openings.
 - That a swap is caught when one of the two boards is out of reach, and that swapped boards are named even
   if their floors are in doubt.
 - That with no bypass, swaps among the boards in reach stop no board that's at home beside an opening.

@@ -10,12 +10,8 @@ pub data Opening { below: Size?, above: Size?, unreachable: Span }
 // Returns the floors that a board may be on, or none if the count says nothing about that. It can't
 // be on a skipped one among them.
 pub fn whereabouts(census: Census, at: Size) -> Span? {
-  own = match census.boards[at].landing.status {
-    :decided(:serves(floor)) => return Span { low: floor, high: floor }
-    :decided(:ambiguous(floors) | :disputed(floors)) => floors
-    :decided(:counts_conflict | :neighbors_conflict) | :counting | :cut_off =>
-      census.roll().counted_span(at)
-  }
+  own = own_span(census, at)
+  if census.boards[at].landing.status is :decided(:serves(_)) { return own }
 
   // A board that can't rely on its known neighbors goes by the counts alone, which may allow it
   // floors that others serve.
@@ -24,11 +20,40 @@ pub fn whereabouts(census: Census, at: Size) -> Span? {
   if span.is_empty() { none } else { span }
 }
 
+// Returns the floors that a board's own verdict leaves it.
+fn own_span(census: Census, at: Size) -> Span {
+  match census.boards[at].landing.status {
+    :decided(:serves(floor)) => Span { low: floor, high: floor }
+    :decided(:ambiguous(floors) | :disputed(floors)) => floors
+    :decided(:counts_conflict | :neighbors_conflict) | :counting | :cut_off =>
+      census.roll().counted_span(at)
+  }
+}
+
 // Returns the floor that each board serves.
 fn served_floors(census: Census) -> List<Size?> {
+  claim result.size == census.boards.size
+  claim every at, board in census.boards {
+    if board.landing.status is :decided(:serves(floor)) {
+      result[at] == floor
+    } else {
+      result[at] is none
+    }
+  }
+
   census.boards.map(board => {
     if board.landing.status is :decided(:serves(floor)) { floor } else { none }
   })
+}
+
+// Whether each board that has a verdict made it from this count.
+spec fn has_true_verdicts(census: Census) -> Bool {
+  every at in 0..census.boards.size {
+    census.roll().decide(at) returns _
+      and if census.boards[at].landing.status is :decided(verdict) {
+        verdict == census.roll().decide(at)
+      }
+  }
 }
 
 // Whether the count allows the board at `at` to be below this floor.
@@ -218,12 +243,7 @@ fn is_served(census: Census, floor: Int) -> Bool {
 // Each that isn't skipped is on exactly one of the log's lines, and a skipped one is on none.
 pub proof fn the_log_agrees_with_the_count(census: Census, floor: Int) {
   require if census.gap is some(gap) { gap <= census.boards.size }
-  require every at in 0..census.boards.size {
-    census.roll().decide(at) returns _
-      and if census.boards[at].landing.status is :decided(verdict) {
-        verdict == census.roll().decide(at)
-      }
-  }
+  require has_true_verdicts(census)
 
   claim not (working_floors(census).has(floor) and faulty_floors(census).has(floor))
   claim if census.skips.has(floor)
@@ -248,27 +268,44 @@ pub proof fn whereabouts_are_true(census: Census, actual: [Int], at: Size) {
   require at < census.boards.size, placement.is_layout(census.roll(), actual)
   require placement.known_are_at_home(census.roll(), actual)
     or census.boards.size == census.roll().rank_count()
-  require if census.boards[at].landing.status is :decided(verdict) {
-    verdict == census.roll().decide(at)
-  }
+  require has_true_verdicts(census)
 
   claim whereabouts(census, at) is some(span) and span.has(actual[at])
 
+  spec served = served_floors(census)
+  prove every other, service in served {
+    if service is some(floor) { floor == actual[other] }
+  } by {
+    placement.the_true_floor_is_never_ruled_out(census.roll(), actual, other)
+  }
+
+  placement.the_true_floor_fits(census.roll(), served, actual, at)
   placement.the_true_floor_is_never_ruled_out(census.roll(), actual, at)
+}
+
+// The row of a board that's out of service has just those of its own floors that fit the boards in
+// service.
+pub proof fn a_row_keeps_just_what_fits(census: Census, at: Size, floor: Size) {
+  require at < census.boards.size, census.boards[at].landing.status is not :decided(:serves(_))
+  require not census.skips.has(floor)
+  claim if whereabouts(census, at) returns row {
+    (row is some(span) and span.has(floor))
+      == (own_span(census, at).has(floor)
+        and placement.fits_among(census.roll(), served_floors(census), at, floor))
+  }
 }
 
 // No board's row offers a floor that another board serves, whatever the boards remember.
 pub proof fn no_row_offers_a_served_floor(census: Census, at: Size, other: Size, floor: Size) {
   require at < census.boards.size, other < census.boards.size, at != other
-  require every position in 0..census.boards.size {
-    census.roll().decide(position) returns _
-      and if census.boards[position].landing.status is :decided(verdict) {
-        verdict == census.roll().decide(position)
-      }
-  }
+  require has_true_verdicts(census)
 
   require census.boards[other].landing.status == :decided(:serves(floor))
   claim if whereabouts(census, at) is some(span) { not span.has(floor) }
+
+  placement.no_floor_is_served_twice(census.roll(), min(at, other), max(at, other))
+  prove served_floors(census)[other] == floor
+  prove not placement.fits_among(census.roll(), served_floors(census), at, floor)
 }
 
 // A floor that's really between the two sides of the opening is called unreachable. It isn't called
@@ -282,12 +319,7 @@ pub proof fn a_hidden_floor_is_only_called_unreachable(
   require census.gap == gap, gap <= census.boards.size, floor < census.floor_count
   require placement.is_layout(census.roll(), actual)
   require placement.known_are_at_home(census.roll(), actual)
-  require every at in 0..census.boards.size {
-    census.roll().decide(at) returns _
-      and if census.boards[at].landing.status is :decided(verdict) {
-        verdict == census.roll().decide(at)
-      }
-  }
+  require has_true_verdicts(census)
 
   require every at, home in actual {
     if at < gap { home < floor } else { home > floor }
@@ -427,13 +459,7 @@ pub proof fn a_sure_swap_is_real(census: Census, actual: [Int], lower: Size, upp
   require lower < upper < census.boards.size, placement.is_layout(census.roll(), actual)
   require placement.known_are_at_home(census.roll(), actual)
     or census.boards.size == census.roll().rank_count()
-  require if census.boards[lower].landing.status is :decided(verdict) {
-    verdict == census.roll().decide(lower)
-  }
-
-  require if census.boards[upper].landing.status is :decided(verdict) {
-    verdict == census.roll().decide(upper)
-  }
+  require has_true_verdicts(census)
 
   claim if swapped_pairs(census).has((lower, upper)) and is_sure_swap(census, lower, upper) {
     census.boards[lower].landing.memory is some(lower_home)
@@ -446,16 +472,18 @@ pub proof fn a_sure_swap_is_real(census: Census, actual: [Int], lower: Size, upp
   whereabouts_are_true(census, actual, upper)  // The same goes for the other.
 }
 
-// A board in a pair, sure or not, is never a known neighbor, however long or short the count is.
+// Whether the boards in service have taken a floor out of this one's row.
+spec fn is_narrowed(census: Census, at: Size) -> Bool {
+  whereabouts(census, at) is some(span) and span != own_span(census, at)
+}
+
+// A board in a pair is never a known neighbor, unless the swap is sure and only the boards in
+// service show that.
 pub proof fn a_swapped_board_is_not_trusted(census: Census, lower: Size, upper: Size) {
   require lower < upper < census.boards.size, swapped_pairs(census).has((lower, upper))
-  require if census.boards[lower].landing.status is :decided(verdict) {
-    verdict == census.roll().decide(lower)
-  }
-
-  require if census.boards[upper].landing.status is :decided(verdict) {
-    verdict == census.roll().decide(upper)
-  }
+  require has_true_verdicts(census)
+  require not (belongs_at(census, lower, upper) and belongs_at(census, upper, lower))
+    or not (is_narrowed(census, lower) or is_narrowed(census, upper))
 
   claim census.boards[lower].landing.memory is some(floor)
     and not placement.is_known(census.roll(), lower, floor)
@@ -474,6 +502,19 @@ pub proof fn a_swapped_board_is_not_trusted(census: Census, lower: Size, upper: 
   }
 }
 
+// When the count is full, the boards in service narrow no row.
+pub proof fn a_full_count_is_not_narrowed(census: Census, at: Size) {
+  require at < census.boards.size, census.boards.size == census.roll().rank_count()
+  require has_true_verdicts(census)
+  claim if whereabouts(census, at) returns row { row == own_span(census, at) }
+
+  skips.ranks_rise(census.skips)
+  spec own = own_span(census, at)
+  prove own.low == own.high and own.low >= 0 and not census.skips.has(own.low)
+  prove rank_of(census.skips, own.low) == at
+  prove placement.fits_among(census.roll(), served_floors(census), at, own.low)
+}
+
 spec fn remembers_rank(census: Census, at: Size, rank: Int) -> Bool {
   census.boards[at].landing.memory is some(floor)
     and not census.skips.has(floor)
@@ -484,13 +525,7 @@ spec fn remembers_rank(census: Census, at: Size, rank: Int) -> Bool {
 // the boards in each other's places, so exchanging one puts both on the floors that they remember.
 pub proof fn a_full_count_names_just_the_swaps(census: Census, lower: Size, upper: Size) {
   require lower < upper < census.boards.size, census.boards.size == census.roll().rank_count()
-  require if census.boards[lower].landing.status is :decided(verdict) {
-    verdict == census.roll().decide(lower)
-  }
-
-  require if census.boards[upper].landing.status is :decided(verdict) {
-    verdict == census.roll().decide(upper)
-  }
+  require has_true_verdicts(census)
 
   claim swapped_pairs(census).has((lower, upper))
     == (remembers_rank(census, lower, upper) and remembers_rank(census, upper, lower))
@@ -498,6 +533,8 @@ pub proof fn a_full_count_names_just_the_swaps(census: Census, lower: Size, uppe
   // None of them is only possibly swapped.
   claim if is_sure_swap(census, lower, upper) returns is_sure { is_sure }
 
+  a_full_count_is_not_narrowed(census, lower)
+  a_full_count_is_not_narrowed(census, upper)
   skips.ranks_rise(census.skips)
 }
 

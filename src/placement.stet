@@ -657,6 +657,18 @@ pub proof fn the_true_floor_is_never_ruled_out(roll: Roll, actual: [Int], at: Si
   }
 }
 
+// If the boards in service are on their floors, every board's true floor fits among them.
+pub proof fn the_true_floor_fits(roll: Roll, served: [Size?], actual: [Int], at: Size) {
+  require at < roll.memories.size, is_layout(roll, actual), served.size == actual.size
+  require every other, service in served {
+    if service is some(floor) { floor == actual[other] }
+  }
+
+  claim fits_among(roll, served, at, actual[at])
+
+  layout_has_room(roll, actual)
+}
+
 // Whether `memories` is `homes` with the boards that have a memory moved among themselves.
 spec fn is_shuffle(memories: [Size?], homes: [Size?]) -> Bool {
   memories.size == homes.size
