@@ -304,7 +304,6 @@ pub proof fn no_row_offers_a_served_floor(census: Census, at: Size, other: Size,
   claim if whereabouts(census, at) is some(span) { not span.has(floor) }
 
   placement.no_floor_is_served_twice(census.roll(), min(at, other), max(at, other))
-  prove served_floors(census)[other] == floor
   prove not placement.fits_among(census.roll(), served_floors(census), at, floor)
 }
 
@@ -508,10 +507,8 @@ pub proof fn a_full_count_is_not_narrowed(census: Census, at: Size) {
   require has_true_verdicts(census)
   claim if whereabouts(census, at) returns row { row == own_span(census, at) }
 
-  skips.ranks_rise(census.skips)
   spec own = own_span(census, at)
   prove own.low == own.high and own.low >= 0 and not census.skips.has(own.low)
-  prove rank_of(census.skips, own.low) == at
   prove placement.fits_among(census.roll(), served_floors(census), at, own.low)
 }
 
