@@ -46,9 +46,14 @@ There are none.
     the neighbor is wiped, replaced or put back.
 13. When every landing answers, none is unlisted, and the only boards out of place are swapped pairs and
     second-hand copies of boards that are at home, every new board takes its floor.
-14. With too many boards, a board whose floor the count doesn't contradict still serves. One unlisted
-    landing mustn't stop the shaft.
-15. A new board doesn't wait for the loop to be closed. One break mustn't hold up a replacement.
+14. With too many boards, a known neighbor whose floor the count doesn't contradict still serves. One unlisted
+    landing with a new board mustn't stop the shaft. The limit is a second-hand or moved board on that landing
+    or elsewhere. It can leave boards that are at home out of order, and then they stop, which is safer than
+    guessing. After `floors G 1 2 3 4`, `unlisted M above G` and `spare M from 4`, only G serves, until `wipe M`.
+15. A new board doesn't wait for the loop to be closed. One break alone mustn't hold up a replacement. The limit
+    is a break together with a bypassed landing that isn't skipped. The missing landing may then be at the
+    break, so the replacement may wait, and a board beside the break may stop, which is safer than guessing.
+    Both happen after `floors G 1 2 3 4`, `bypass 1`, `replace 3` and `cut above 2`, until `skip 1`.
 16. Boards are judged as if the list didn't have the skipped floors, so a skipped floor is never a missing
     landing. No board serves or learns a floor that's skipped in its count.
 17. No new board takes a floor from a count in which a board remembers a skipped one. Like the count in

@@ -104,6 +104,17 @@ To put it right, correct the skips first, with `unskip 2` and `skip 1`, and then
 skip isn't enough, since the board keeps the floor that it learned. If other boards were new, wipe each one
 that the report then names.
 
+## When sound boards stop
+Stopping is safer than guessing, so two faults together can stop more than either would alone.
+- **One break can hold up a replacement if a landing is bypassed.** After `floors G 1 2 3 4`, `bypass 1`,
+  `replace 3` and `cut above 2`, the new board waits, and the one on 2 stops. The cure is `skip 1`.
+- **One unlisted landing can stop most of the shaft if its board is second-hand.** After `floors G 1 2 3 4`,
+  `unlisted M above G` and `spare M from 4`, only G works. The cure is `wipe M`.
+
+Where the boards beside an opening are in doubt, every floor that may be inside it is called unreachable. So an
+unreachable floor's board may be one that answers. In the first case above, floor 2 is called unreachable, in the
+table and the log, though its board answers and has the row "1 or 2".
+
 ## When a button can call the wrong floor
 It takes two of these three faults at the same time:
 - A landing that isn't in the floor list is wired into the loop, or a board answers from a skipped floor.

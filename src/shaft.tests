@@ -541,6 +541,27 @@ test "a wrong skip can teach a new board a wrong floor, until it's put right and
   expect shaft.served_once_settled() == "0-23"
 }
 
+// Rule 15 in NOTES.md names this limit.
+test "one break and a bypass hold up a replacement, until the bypassed floor is skipped" {
+  var shaft = Shaft.new(5, 1)
+  shaft.bypass(1)
+  shaft.fit(3, none)
+  shaft.set_cut(3, true)
+  expect shaft.served_once_settled() == "0---4"
+  shaft.set_skips(Skips.of([1]))
+  expect shaft.served_once_settled() == "0-234"
+}
+
+// Rule 14 in NOTES.md names this limit.
+test "a second-hand board on an unlisted landing stops those above it, until it's wiped" {
+  var shaft = Shaft.new(5, 1)
+  shaft.splice(1)
+  shaft.fit(1, 4)
+  expect shaft.served_once_settled() == "0-----"
+  shaft.wipe(1)
+  expect shaft.served_once_settled() == "0-1234"
+}
+
 // In the tests below, a shaft has one break and one other fault at most. Each step repairs one of
 // the two, and may bring another in its place at the same moment.
 type Fault =
