@@ -98,8 +98,8 @@ There are none.
 - A board that remembers a skipped floor keeps its memory, serves nothing and is never a known neighbor. It
   still takes part when the remembered floors are put in order. Unless it's in a pair, it gets a "Skipped
   floor" line. No row allows its floor, so it's only ever paired with a board whose row is `?`.
-- Any other board with a memory is a known neighbor, even one that's called misplaced. So may one that's
-  called swapped, if only the boards in service narrow the pair's rows to single floors.
+- Any other board with a memory is a known neighbor, even one that's called misplaced. One that's called
+  swapped can be too, if it took the boards in service to narrow the pair's rows to single floors.
 - Known neighbors are chosen afresh in each count. A floor that one new board learns can put a misplaced
   board in order, which then holds back any that haven't yet learned theirs.
 - A new board that's held back by what the others remember gets a "Contradiction" line, and its row has the
