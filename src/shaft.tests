@@ -541,7 +541,7 @@ test "a wrong skip can teach a new board a wrong floor, until it's put right and
   expect shaft.served_once_settled() == "0-23"
 }
 
-// Rule 15 in NOTES.md names this limit.
+// Rule 13 in NOTES.md names this limit.
 test "one break and a bypass hold up a replacement, until the bypassed floor is skipped" {
   var shaft = Shaft.new(5, 1)
   shaft.bypass(1)
@@ -552,7 +552,7 @@ test "one break and a bypass hold up a replacement, until the bypassed floor is 
   expect shaft.served_once_settled() == "0-234"
 }
 
-// Rule 14 in NOTES.md names this limit.
+// Rule 12 in NOTES.md names this limit.
 test "a second-hand board on an unlisted landing stops those above it, until it's wiped" {
   var shaft = Shaft.new(5, 1)
   shaft.splice(1)
