@@ -1,3 +1,5 @@
+import ./mechanic { Cable, Place, Site, Work, floors }
+
 // Returns the floor that each place's buttons really ask for, with - for none.
 fn Shaft.served(self) -> Text {
   @sockets
@@ -127,108 +129,92 @@ test "a loop that's nearly all noise doesn't settle" {
 }
 
 // The tests below act at any moment of a count, and compare every tick with where the boards are.
-const floors = 5
-
-type Place = Int where 0 <= it < floors
-type Cable = Int where 0 <= it <= floors
 type Pause = Int where 0 <= it <= 3 * patience
 type Noise = Int where 0 <= it <= 50
 
-type Action = replace(Place) | bypass(Place) | kill(Place) | cut(Cable) | mend(Cable) | flicker
-
-type Steps = List<(Action, Pause)> where it.size <= 16
-
-fn Shaft.act(edit self, action: Action) {
-  match action {
-    :replace(place) => @fit(place, none)
-    :bypass(place) => @bypass(place)
-    :kill(place) => if @sockets[place] is :live(_) { @kill(place) }
-    :cut(cable) => @set_cut(cable, true)
-    :mend(cable) => @set_cut(cable, false)
-    :flicker => for _ in 0..20 {
-      @flicker()
-      @expect_no_wrong_floor()
-    }
+fn Site.expect_no_wrong_floor(self) {
+  for place, socket in @shaft.sockets {
+    if socket is :live(board) and board.floor() is some(floor) { expect @landings[place] == floor }
   }
 }
 
-fn Shaft.expect_no_wrong_floor(self) {
-  for place, socket in @sockets {
-    if socket is :live(board) and board.floor() is some(floor) { expect floor == place }
-  }
-}
-
-fn Shaft.run_and_watch(edit self, ticks: Int) {
+fn Site.run_and_watch(edit self, ticks: Int) {
   for _ in 0..ticks {
-    _ = @tick()
+    _ = @shaft.tick()
     @expect_no_wrong_floor()
   }
 }
 
+fn Site.flicker_and_watch(edit self, ticks: Int) {
+  for _ in 0..ticks {
+    @shaft.flicker()
+    @expect_no_wrong_floor()
+  }
+}
+
+fn Site.undergo_and_watch(edit self, work: Work) {
+  if work is :flicker { @flicker_and_watch(mechanic.flicker_ticks) } else { @undergo(work) }
+}
+
+// Landings may go missing, but no board is moved and none is unlisted.
+type Wear = Work where it is :replace(_) | :bypass(_) | :kill(_) | :cut(_) | :mend(_) | :flicker
+
+type Steps<T> = List<(T, Pause)> where it.size <= 16
+
+// Gives each of two kinds of work half of the draws, so that a narrow kind still piles up.
+type Evenly<A, B> = one(A) | other(B)
+
 test "no button ever calls the wrong floor, and all work once the shaft is repaired" (
-  steps: Steps,
+  steps: Steps<Wear>,
   noise: Noise,
   seed: Int,
 ) {
-  var shaft = Shaft.new(floors, seed)
-  shaft.noise = noise
-  for (action, pause) in steps {
-    shaft.act(action)
-    shaft.run_and_watch(pause)
+  var site = Site.new(seed, noise)
+  for (work, pause) in steps {
+    site.undergo_and_watch(work)
+    site.run_and_watch(pause)
   }
 
-  for cable in 0..=floors { shaft.set_cut(cable, false) }
+  for cable in 0..=floors { site.undergo(:mend(cable)) }
   for place in 0..floors {
-    if shaft.sockets[place] is not :live(_) { shaft.fit(place, none) }
+    if site.sockets[place] is not :live(_) { site.undergo(:replace(place)) }
   }
 
-  expect shaft.served_once_settled() == "01234"
+  expect site.shaft.served_once_settled() == "01234"
 }
 
 test "a board that has been taken out doesn't make up for a bypass in a later count" {
-  var shaft = Shaft.new(floors, each(1, 2))
-  shaft.noise = each(0, 40)
-  for place in 0..floors { shaft.fit(place, none) }
-  shaft.bypass(each(0..floors))
-  shaft.run_and_watch(each(1, 3, 20))
+  var site = Site.new(seed: each(1, 2), noise: each(0, 40))
+  for place in 0..floors { site.undergo(:replace(place)) }
+  bypassed = each(0..floors)
+  site.undergo(:bypass(bypassed))
+  site.run_and_watch(each(1, 3, 20))
 
   // This moves the bypass, so there are never enough boards at one time.
-  bypassed = shaft.sockets.find_where(socket => socket is :bypassed) else panic("one is bypassed")
-  shaft.bypass((bypassed + each(1..floors)) % floors)
-  shaft.fit(bypassed, none)
-  shaft.run_and_watch(40)
-  expect shaft.served_once_settled() == "-----"
+  site.undergo(:bypass((bypassed + each(1..floors)) % floors))
+  site.undergo(:replace(bypassed))
+  site.run_and_watch(40)
+  expect site.shaft.served_once_settled() == "-----"
 }
 
-type MixUp = swap(Place, Place) | spare(Place, Place) | replace(Place) | wipe(Place) | flicker
-type MixUps = List<(MixUp, Pause)> where it.size <= 16
-
-fn Shaft.mix_up(edit self, mix_up: MixUp) {
-  match mix_up {
-    :swap(first, second) => @swap(first, second)
-    :spare(place, memory) => @fit(place, memory)
-    :replace(place) => @fit(place, none)
-    :wipe(place) => @wipe(place)
-    :flicker => @act(:flicker)
-  }
-}
+// Boards may end up anywhere, but every landing keeps one.
+type MixUp = Work where it is :swap(_, _) | :spare(_, _) | :replace(_) | :wipe(_) | :flicker
 
 test "with every landing in reach, no mix-up of boards makes a button call the wrong floor" (
-  steps: MixUps,
+  steps: Steps<MixUp>,
   cut: Cable?,
   noise: Noise,
   seed: Int,
 ) {
-  var shaft = Shaft.new(floors, seed)
-  shaft.noise = noise
-  if cut is some(cable) { shaft.set_cut(cable, true) }
-  for (mix_up, pause) in steps {
-    shaft.mix_up(mix_up)
-    shaft.run_and_watch(pause)
+  var site = Site.new(seed, noise)
+  if cut is some(cable) { site.undergo(:cut(cable)) }
+  for (work, pause) in steps {
+    site.undergo_and_watch(work)
+    site.run_and_watch(pause)
   }
 
-  for place in 0..floors { shaft.wipe(place) }
-  expect shaft.served_once_settled() == "01234"
+  for place in 0..floors { site.undergo(:wipe(place)) }
+  expect site.shaft.served_once_settled() == "01234"
 }
 
 test "reboots never hide an unlisted landing from new boards" (
@@ -250,14 +236,14 @@ test "reboots never hide an unlisted landing from new boards" (
 test "no button calls the wrong floor after a swap, even if breaks hide one of the two boards" {
   first = each(0..floors - 1)
   lower_cut = each(0..floors)
-  var shaft = Shaft.new(floors, 1)
+  var site = Site.new()
   second = each(first + 1..floors)
-  shaft.swap(first, second)
-  shaft.set_cut(lower_cut, true)
-  shaft.set_cut(each(lower_cut + 1..=floors), true)
+  site.undergo(:swap(first, second))
+  site.undergo(:cut(lower_cut))
+  site.undergo(:cut(each(lower_cut + 1..=floors)))
   replaced = each(0..floors)
-  if replaced != first and replaced != second { shaft.fit(replaced, none) }
-  shaft.run_and_watch(3 * patience)
+  if replaced != first and replaced != second { site.undergo(:replace(replaced)) }
+  site.run_and_watch(3 * patience)
 }
 
 test "with too many boards, no button calls the wrong floor after a swap of remembering boards" (
@@ -269,22 +255,14 @@ test "with too many boards, no button calls the wrong floor after a swap of reme
   noise: Noise,
   seed: Int,
 ) {
-  var shaft = Shaft.new(floors, seed)
-  shaft.noise = noise
-  shaft.swap(first, second)
-  if replaced != first and replaced != second { shaft.fit(replaced, none) }
-  shaft.splice(unlisted)
-  if cut is some(cable) { shaft.set_cut(cable, true) }
-  for _ in 0..100 {
-    shaft.flicker()
-    for place, socket in shaft.sockets {
-      if socket is :live(board) and board.floor() is some(floor) {
-        expect place == if floor < unlisted { floor } else { floor + 1 }
-      }
-    }
-  }
+  var site = Site.new(seed, noise)
+  site.undergo(:swap(first, second))
+  if replaced != first and replaced != second { site.undergo(:replace(replaced)) }
+  site.undergo(:unlisted(unlisted))
+  if cut is some(cable) { site.undergo(:cut(cable)) }
+  site.flicker_and_watch(100)
 
-  in_service = shaft.served_once_settled().bytes.count(byte => byte != '-')
+  in_service = site.shaft.served_once_settled().bytes.count(byte => byte != '-')
   expect in_service == floors - Set.of([first, second, replaced]).size + Int(first == second)
 }
 
@@ -354,33 +332,32 @@ fn Shaft.memories(self) -> List<Size?> {
 }
 
 test "among moved and second-hand boards, a new one takes its floor unless another is in the way" (
-  steps: MixUps,
+  steps: Steps<MixUp>,
   replaced: Place,
   cut: Cable?,
   noise: Noise,
   seed: Int,
 ) {
-  var shaft = Shaft.new(floors, seed)
-  shaft.noise = noise
-  if cut is some(cable) { shaft.set_cut(cable, true) }
+  var site = Site.new(seed, noise)
+  if cut is some(cable) { site.undergo(:cut(cable)) }
 
   // A count that began while a board's floor was free may still give it that floor.
   var had_free_floor = Set<(Int, Int)>()
-  for (mix_up, _) in steps {
+  for (work, _) in steps {
     for place in 0..floors {
-      if mix_up is :flicker and not shaft.memories().has(Size(place)) {
-        had_free_floor.add((place, shaft.board_at(place).identity.serial))
+      if work is :flicker and not site.shaft.memories().has(Size(place)) {
+        had_free_floor.add((place, site.shaft.board_at(place).identity.serial))
       }
     }
 
-    shaft.mix_up(mix_up)
+    site.undergo_and_watch(work)
   }
 
-  shaft.fit(replaced, none)
-  before = shaft.memories()
-  served = shaft.served_once_settled()
-  after = shaft.memories()
-  shaft.expect_no_wrong_floor()
+  site.undergo(:replace(replaced))
+  before = site.shaft.memories()
+  served = site.shaft.served_once_settled()
+  after = site.shaft.memories()
+  site.expect_no_wrong_floor()
   for place, memory in before {
     if memory is not none {
       expect after[place] == memory
@@ -389,12 +366,12 @@ test "among moved and second-hand boards, a new one takes its floor unless anoth
     } else {
       expect after[place] == place and served[place] != '-'
       expect not before.has(place)
-        or had_free_floor.has((place, shaft.board_at(place).identity.serial))
+        or had_free_floor.has((place, site.shaft.board_at(place).identity.serial))
     }
   }
 
   // Only a flicker can have begun a count without the misplaced board in it.
-  if steps.all(((mix_up, _)) => mix_up is not :flicker) {
+  if steps.all(((work, _)) => work is not :flicker) {
     if any place in 0..floors { is_misplaced_neighbor(before, place) } { expect after == before }
   }
 }
@@ -415,30 +392,25 @@ test "a count that's under way can give a new board its floor before it hears of
   expect shaft.served_once_settled() == "-1234"
 }
 
-type Trouble = act(Action) | mix_up(MixUp) | unlisted(Cable) | skip(List<Place>)
-type Troubles = List<(Trouble, Pause)> where it.size <= 12
+type Miscount = Work where it is :unlisted(_) | :skip_two(_, _)
+type AnySteps = Steps<Evenly<Work, Miscount>> where it.size <= 12
 
 test "after any trouble, even combined faults, the controller has the true count and verdicts" (
-  troubles: Troubles,
+  steps: AnySteps,
   noise: Noise,
   seed: Int,
 ) {
-  var shaft = Shaft.new(floors, seed)
-  shaft.noise = noise
-  for (trouble, pause) in troubles {
-    match trouble {
-      :act(:flicker) | :mix_up(:flicker) => for _ in 0..20 { shaft.flicker() }
-      :mix_up(:wipe(place)) => if shaft.sockets[place] is :live(_) { shaft.wipe(place) }
-      :act(action) => shaft.act(action)
-      :mix_up(mix_up) => shaft.mix_up(mix_up)
-      :unlisted(place) => shaft.splice(place)
-      :skip(skipped) => shaft.set_skips(Skips.of(skipped.first_items(2).map(floor => Size(floor))))
+  var site = Site.new(seed, noise)
+  for (step, pause) in steps {
+    match step {
+      :one(work) => site.undergo(work)
+      :other(work) => site.undergo(work)
     }
 
-    for _ in 0..pause { _ = shaft.tick() }
+    for _ in 0..pause { _ = site.shaft.tick() }
   }
 
-  _ = shaft.served_once_settled()
+  _ = site.shaft.served_once_settled()
 }
 
 test "new boards wait until a misplaced known neighbor is wiped, replaced or put back" {
@@ -485,10 +457,9 @@ test "a board only hears of a skip over the cables, and serves again once it's t
   expect shaft.served_once_settled() == "01234"
 }
 
-// A floor is skipped just while its board is out, so each count is exact.
-type Upkeep = mix_up(MixUp) | take_out_and_skip(Place)
-type Upkeeps = List<(Upkeep, Pause)> where it.size <= 16
+type Bypass = Work where it is :bypass(_)
 
+// A floor is skipped just while its board is out, so each count is exact.
 fn Shaft.skip_just_the_bypassed(edit self) {
   places = List.filled_by(floors, place => Size(place))
   skips = Skips.of(places.filter(place => @sockets[place] is :bypassed))
@@ -496,34 +467,31 @@ fn Shaft.skip_just_the_bypassed(edit self) {
 }
 
 test "while just the bypassed floors are skipped, no mix-up makes a button call the wrong floor" (
-  steps: Upkeeps,
+  steps: Steps<Evenly<MixUp, Bypass>>,
   cut: Cable?,
   noise: Noise,
   seed: Int,
 ) {
-  var shaft = Shaft.new(floors, seed)
-  shaft.noise = noise
-  if cut is some(cable) { shaft.set_cut(cable, true) }
-  for (upkeep, pause) in steps {
-    match upkeep {
-      :mix_up(:wipe(place)) => if shaft.sockets[place] is :live(_) { shaft.wipe(place) }
-      :mix_up(mix_up) => shaft.mix_up(mix_up)
-      :take_out_and_skip(place) => shaft.bypass(place)
+  var site = Site.new(seed, noise)
+  if cut is some(cable) { site.undergo(:cut(cable)) }
+  for (step, pause) in steps {
+    match step {
+      :one(work) => site.undergo_and_watch(work)
+      :other(work) => site.undergo(work)
     }
 
-    shaft.skip_just_the_bypassed()
-    shaft.run_and_watch(pause)
+    site.shaft.skip_just_the_bypassed()
+    site.run_and_watch(pause)
   }
 
-  served = shaft.served_once_settled()
-  for place, memory in shaft.memories() { expect (served[place] != '-') == (memory == Size(place)) }
-
-  for place in 0..floors {
-    if shaft.sockets[place] is :live(_) { shaft.wipe(place) }
+  served = site.shaft.served_once_settled()
+  for place, memory in site.shaft.memories() {
+    expect (served[place] != '-') == (memory == Size(place))
   }
 
-  _ = shaft.served_once_settled()
-  for place, socket in shaft.sockets {
+  for place in 0..floors { site.undergo(:wipe(place)) }
+  _ = site.shaft.served_once_settled()
+  for place, socket in site.shaft.sockets {
     if socket is :live(board) { expect board.floor() == Size(place) }
   }
 }
@@ -564,13 +532,8 @@ test "a second-hand board on an unlisted landing stops those above it, until it'
 
 // In the tests below, a shaft has one break and one other fault at most. Each step repairs one of
 // the two, and may bring another in its place at the same moment.
-type Fault =
-  | second_break(Cable)
-  | dead(Place)
-  | bypassed(Place)
-  | unlisted(Cable)
-  | wrong_skip(Place)
-  | second_hand(Place, Place)
+type Fault = Work
+  where it is :cut(_) | :kill(_) | :bypass(_) | :unlisted(_) | :skip_one(_) | :spare(_, _)
 
 data Condition { cut: Cable? = none, fault: Fault? = none }
 
@@ -581,82 +544,68 @@ type History = List<(Change, Pause)> where it.size <= 8
 type Disturbance = noise(Noise) | burst(Burst)
 type Burst = Int where 0 <= it < patience
 
-fn Shaft.begin(edit self, fault: Fault) {
-  match fault {
-    :second_break(_) => {}
-    :dead(place) => @kill(place)
-    :bypassed(place) => @bypass(place)
-    :unlisted(place) => @splice(place)
-    :wrong_skip(floor) => @set_skips(Skips.of([floor]))
-    :second_hand(place, memory) => @fit(place, memory)
-  }
-}
-
 // The cables of a break or a dead board stay silent until the caller mends them.
-fn Shaft.repair(edit self, fault: Fault) {
+fn Site.repair(edit self, fault: Fault) {
   match fault {
-    :second_break(_) => {}
-    :dead(place) => {
-      @fit(place, none)
+    :cut(_) => {}
+    :kill(place) => {
+      @undergo(:replace(place))
       for cable in [place, place + 1] { @set_cut(cable, true) }
     }
-    :bypassed(place) | :second_hand(place, _) => @fit(place, none)
-    :unlisted(place) => {
-      _ = @sockets.remove(place)
-      _ = @is_cut.remove(place)
-    }
-    :wrong_skip(_) => @set_skips(Skips {})
+    :bypass(place) | :spare(place, _) => @undergo(:replace(place))
+    :unlisted(place) => @remove_landing(place)
+    :skip_one(_) => @undergo(:skip_none)
+    else => panic("no other work is a fault")
   }
 }
 
-// Returns where a listed landing, or the cable below it, is now.
-fn Condition.place_of(self, listed: Int) -> Int {
-  if @fault is some(:unlisted(place)) and place <= listed { listed + 1 } else { listed }
+// No scenario can do this, but it keeps the places in range from one fault to the next.
+fn Site.remove_landing(edit self, place: Size) {
+  _ = @shaft.sockets.remove(place)
+  _ = @shaft.is_cut.remove(place)
+  _ = @landings.remove(place)
+  _ = @sockets.remove(place)
+  _ = @is_cut.remove(place)
 }
 
 fn Condition.breaks(self, cable: Int) -> Bool {
-  (@cut is some(cut) and @place_of(cut) == cable)
-    or (@fault is some(:second_break(cut)) and cut == cable)
-}
-
-fn Shaft.run_in(edit self, condition: Condition, ticks: Int) {
-  for _ in 0..ticks {
-    _ = @tick()
-    for place, socket in @sockets {
-      if socket is :live(board) and board.floor() is some(floor) {
-        expect condition.place_of(floor) == place
-      }
-    }
-  }
+  if @fault is some(:cut(second_break)) and second_break == cable { return true }
+  cut = @cut else return false
+  is_moved_up = @fault is some(:unlisted(place)) and place <= cut
+  cable == cut + Int(is_moved_up)
 }
 
 // Starts with new boards, and checks every button on every tick.
 fn expect_no_wrong_floor_in(history: [(Change, Pause)], disturbance: Disturbance, seed: Int) {
-  var shaft = Shaft.new(floors, seed), condition = Condition {}
-  for place in 0..floors { shaft.fit(place, none) }
-  if disturbance is :noise(percent) { shaft.noise = percent }
+  var site = Site.new(seed), condition = Condition {}
+  for place in 0..floors { site.undergo(:replace(place)) }
+  if disturbance is :noise(percent) { site.shaft.noise = percent }
   for (change, pause) in history {
     match change {
       :cut(cable) => condition.cut = cable
       :fault(fault) => {
-        if condition.fault is some(earlier) { shaft.repair(earlier) }
-        if fault is some(later) { shaft.begin(later) }
+        if condition.fault is some(earlier) { site.repair(earlier) }
+        if fault is some(later) { site.undergo(later) }
         condition.fault = fault
       }
     }
 
-    for cable, edit is_cut in shaft.is_cut { is_cut = is_cut or condition.breaks(cable) }
-    if disturbance is :burst(ticks) and pause > 0 { shaft.run_in(condition, ticks) }
-    for cable, edit is_cut in shaft.is_cut { is_cut = condition.breaks(cable) }
-    shaft.run_in(condition, pause)
+    cables = site.is_cut.size
+    for cable in 0..cables {
+      site.set_cut(cable, site.is_cut[cable] or condition.breaks(cable))
+    }
+
+    if disturbance is :burst(ticks) and pause > 0 { site.run_and_watch(ticks) }
+    for cable in 0..cables { site.set_cut(cable, condition.breaks(cable)) }
+    site.run_and_watch(pause)
   }
 
-  shaft.run_in(condition, 3 * patience)
+  site.run_and_watch(3 * patience)
 }
 
 test "a missing landing doesn't combine with a fault that comes just before or after it" {
-  missing = each(Fault.second_break(2), :second_break(4), :dead(0), :dead(3), :bypassed(2))
-  other = each(Fault.unlisted(0), :unlisted(5), :wrong_skip(1), :second_hand(1, 2))
+  missing = each(Work.cut(2), :cut(4), :kill(0), :kill(3), :bypass(2))
+  other = each(Work.unlisted(0), :unlisted(5), :skip_one(1), :spare(1, 2))
   cut: Cable? = if each(true, false) { 3 } else { none }
   (earlier, later) = if each(true, false) { (missing, other) } else { (other, missing) }
   history: History = [(Change.cut(cut), 0), (:fault(earlier), each(2, 50, 90)), (:fault(later), 90)]
