@@ -1,6 +1,5 @@
+import ./mechanic { Cable, Place, floors }
 import ./shaft { Shaft }
-
-const floors = 5
 
 fn settled(edit shaft: Shaft) -> Census { shaft.settle() else panic("a quiet loop settles") }
 
@@ -22,8 +21,6 @@ test "one or two breaks are located exactly, with just the boards between them u
   expect not is_sound(census)
 }
 
-type Place = Int where 0 <= it < floors
-type Cable = Int where 0 <= it <= floors
 type Few<T> = List<T> where it.size <= 3
 
 test "whatever else is new or bypassed, the stretch to inspect holds every break" (

@@ -1,14 +1,20 @@
 import ./frame
+import ./mechanic { Cable, Place, Site, Work }
 import ./shaft { Shaft }
 
 const names: List<Text> = ["B", "G", "1", "2", "3"]
 
+fn settled(edit shaft: Shaft) -> Census {
+  shaft.settle() else panic("a loop with this little noise settles")
+}
+
 fn report_after<E>(work: fn(edit Shaft) fails E) -> Text {
   var shaft = Shaft.new(names.size, 1)
   work(edit shaft)
-  census = shaft.settle() else panic("a quiet loop settles")
-  text(census, names)
+  text(settled(edit shaft), names)
 }
+
+fn Site.report(edit self) -> Text { text(settled(edit @shaft), names) }
 
 test "a replacement's floor is listed with the others" {
   expect report_after((edit shaft) => shaft.fit(2, none)) == """
@@ -127,41 +133,20 @@ test "the cables at the controller have their own names" {
     == "Inspect the whole loop, starting with both cables at the controller. {more}"
 }
 
-type Place = Int where 0 <= it < 5
-type Cable = Int where 0 <= it <= 5
-type MixUp = swap(Place, Place) | spare(Place, Place) | replace(Place)
-type MixUps = List<MixUp> where it.size <= 8
-
-data Fitted { serial: Int, memory: Size? }
+// Each landing is left with a board, which may be from anywhere.
+type Refit = Work where it is :swap(_, _) | :spare(_, _) | :replace(_)
+type Refits = List<Refit> where it.size <= 8
 
 test "with every landing in reach, just the boards in each other's places are called swapped" (
-  mix_ups: MixUps,
+  refits: Refits,
   cut: Cable?,
 ) {
-  var boards = List.filled_by(names.size, place => Fitted { serial: place + 1, memory: place })
-  var last_serial = names.size
-  page = report_after((edit shaft) => {
-    if cut is some(cable) { shaft.set_cut(cable, true) }
-    for mix_up in mix_ups {
-      match mix_up {
-        :swap(first, second) => {
-          shaft.swap(first, second)
-          boards.swap(first, second)
-        }
-        :spare(place, memory) => {
-          shaft.fit(place, memory)
-          last_serial += 1
-          boards[place] = Fitted { serial: last_serial, memory }
-        }
-        :replace(place) => {
-          shaft.fit(place, none)
-          last_serial += 1
-          boards[place] = Fitted { serial: last_serial, memory: none }
-        }
-      }
-    }
-  })
+  var site = Site.new()
+  if cut is some(cable) { site.undergo(:cut(cable)) }
+  for work in refits { site.undergo(work) }
+  page = site.report()
 
+  boards = site.sockets.filter_map(socket => if socket is :live(board) { board } else { none })
   var swapped = List<Text>(), misplaced = List<Text>()
   for place, board in boards {
     some(home) = board.memory else continue
@@ -179,13 +164,18 @@ test "with every landing in reach, just the boards in each other's places are ca
 }
 
 // The tests below read a report as a mechanic would, and compare it with the real shaft.
-type Socket = live(serial: Int) | bypassed | dead
 
-// `landings` has the unlisted ones too. A dead board is a break in each of its cables.
-data Site { landings: List<Text>, sockets: List<Socket>, breaks: List<Int> }
+// A dead board is a break in each of its cables.
+fn Site.breaks(self) -> List<Int> {
+  List
+    .filled_by(@is_cut.size, cable => cable)
+    .filter(
+      cable => @is_cut[cable] or [cable - 1, cable].any(end => @sockets.get(end) is some(:dead))
+    )
+}
 
 fn Site.is_hidden(self, place: Int) -> Bool {
-  @breaks.any(cable => cable <= place) and @breaks.any(cable => cable > place)
+  @breaks().any(cable => cable <= place) and @breaks().any(cable => cable > place)
 }
 
 fn Site.reached(self) -> List<Int> {
@@ -198,9 +188,9 @@ fn Site.reached(self) -> List<Int> {
 fn Site.find(self, landmark: Str) -> Int {
   if landmark == "the controller" { return -1 }
   place = if landmark.strip_prefix("floor ") is some(name) {
-    @landings.find(name)
+    @landings.find_where(landing => landing is some(floor) and names[floor] == name)
   } else {
-    @sockets.find_where(socket => socket is :live(serial) and landmark == "board #{serial}")
+    @sockets.find_where(socket => socket is :live(board) and landmark == "board #{board.serial}")
   }
 
   place else panic("the report names something that isn't in the shaft")
@@ -227,10 +217,10 @@ fn Site.stretch(self, line: Str) -> (Int, Int) {
 // The stretch holds every break, and ends at the nearest boards that answered.
 fn Site.expect_stretch(self, page: Str) {
   lines = page.lines().filter(line => line.starts_with("Inspect"))
-  expect lines.size == min(@breaks.size, 1)
+  expect lines.size == min(@breaks().size, 1)
   line = lines.first() else return
   (first, last) = @stretch(line)
-  for cable in @breaks { expect first <= cable <= last }
+  for cable in @breaks() { expect first <= cable <= last }
   reached = @reached()
   expect first == 0 or reached.has(first - 1)
   expect last == @sockets.size or reached.has(last)
@@ -248,18 +238,19 @@ fn floors_in(row: Str) -> List<Text> {
 // A hidden landing is in the unreachable row, and nothing else is said of it or its board.
 fn Site.expect_unreachable(self, page: Str) {
   rows = page.lines().filter(line => line.ends_with("?      unreachable, condition unknown"))
-  expect rows.size <= min(@breaks.size, 1)
+  expect rows.size <= min(@breaks().size, 1)
   unreachable = rows.flat_map(row => floors_in(row))
-  for place, name in @landings {
+  for place, landing in @landings {
     if not @is_hidden(place) { continue }
+    name = names[landing else panic("the report can't name an unlisted landing")]
     expect unreachable.has(name)
     expect page.lines().all(line => not line.starts_with("{name}  ") or rows.has(line))
   }
 
   named =
     page.words().filter_map(word => word.strip_prefix("#")?.trim_chars(ascii_set(",.")).to_int())
-  answered =
-    @reached().filter_map(place => if @sockets[place] is :live(serial) { serial } else { none })
+  answered = @reached()
+    .filter_map(place => if @sockets[place] is :live(board) { board.serial } else { none })
   expect Set.of(named) == Set.of(answered)
 
   // With nothing else amiss, no other floor is called unreachable.
@@ -269,107 +260,50 @@ fn Site.expect_unreachable(self, page: Str) {
   }
 }
 
-fn sound_site() -> Site {
-  Site {
-    landings: names,
-    sockets: List.filled_by(names.size, place => Socket.live(place + 1)),
-    breaks: [],
-  }
-}
-
-type Fault = cut(Cable) | kill(Place) | bypass(Place) | replace(Place)
-type Faults = List<Fault> where it.size <= 6
+// No board is moved, and no landing is unlisted.
+type Breakdown = Work where it is :cut(_) | :kill(_) | :bypass(_) | :replace(_)
+type Breakdowns = List<Breakdown> where it.size <= 6
 type Noise = Int where 0 <= it <= 40
 
 test "the report sends the mechanic to every break, and calls the landings between unreachable" (
   first: Place,
   second: Place,
-  faults: Faults,
+  breakdowns: Breakdowns,
   is_running: Bool,
   noise: Noise,
 ) {
-  var site = sound_site(), last_serial = names.size
-  page = report_after((edit shaft) => {
-    shaft.noise = noise
-    if is_running { _ = shaft.settle() }
-    shaft.swap(first, second)
-    site.sockets.swap(first, second)
-    for fault in faults {
-      // Taking out one of the swapped boards would leave the other as a combined fault.
-      if fault is :bypass(place) | :replace(place)
-          and first != second
-          and [first, second].has(place) {
-        continue
-      }
-
-      match fault {
-        :cut(cable) => {
-          shaft.set_cut(cable, true)
-          site.breaks.push(cable)
-        }
-        :kill(place) => if site.sockets[place] is :live(_) {
-          shaft.kill(place)
-          site.sockets[place] = :dead
-        }
-        :bypass(place) => {
-          shaft.bypass(place)
-          site.sockets[place] = :bypassed
-        }
-        :replace(place) => {
-          shaft.fit(place, none)
-          last_serial += 1
-          site.sockets[place] = :live(last_serial)
-        }
-      }
-    }
-  })
-
-  for place, socket in site.sockets {
-    if socket is :dead { site.breaks.extend([place, place + 1]) }
+  var site = Site.new(noise: noise)
+  if is_running { _ = site.shaft.settle() }
+  site.undergo(:swap(first, second))
+  swapped: List<Place> = if first == second { [] } else { [first, second] }
+  for work in breakdowns {
+    // Taking out one of the swapped boards would leave the other as a combined fault.
+    if work is :bypass(place) | :replace(place) and swapped.has(place) { continue }
+    site.undergo(work)
   }
 
+  page = site.report()
   site.expect_stretch(page)
   site.expect_unreachable(page)
 }
 
-test "the report finds a lone break however the boards are mixed up" (mix_ups: MixUps, cut: Cable) {
-  var site = Site { ..sound_site(), breaks: [cut] }, last_serial = names.size
-  page = report_after((edit shaft) => {
-    shaft.set_cut(cut, true)
-    for mix_up in mix_ups {
-      match mix_up {
-        :swap(first, second) => {
-          shaft.swap(first, second)
-          site.sockets.swap(first, second)
-        }
-        :spare(place, _) | :replace(place) => {
-          shaft.fit(place, if mix_up is :spare(_, memory) { memory } else { none })
-          last_serial += 1
-          site.sockets[place] = :live(last_serial)
-        }
-      }
-    }
-  })
+test "the report finds a lone break however the boards are mixed up" (refits: Refits, cut: Cable) {
+  var site = Site.new()
+  site.undergo(:cut(cut))
+  for work in refits { site.undergo(work) }
 
+  page = site.report()
   site.expect_stretch(page)
   site.expect_unreachable(page)
   expect not page.contains("unreachable")
 }
 
 test "the report finds a lone break beside an unlisted landing" {
-  unlisted = each(0..=5)
-  replaced = each(0..5)
-  cut = each(0..=6)
-  var site = Site { ..sound_site(), breaks: [cut] }
-  site.sockets[replaced] = :live(6)
-  site.sockets.insert(unlisted, :live(7))
-  site.landings.insert(unlisted, "M")
-  page = report_after((edit shaft) => {
-    shaft.fit(replaced, none)
-    shaft.splice(Size(unlisted))
-    shaft.set_cut(Size(cut), true)
-  })
-
+  var site = Site.new()
+  site.undergo(:replace(each(0..5)))
+  site.undergo(:unlisted(each(0..=5)))
+  site.set_cut(each(0..=6), true)
+  page = site.report()
   site.expect_stretch(page)
 }
 
@@ -380,8 +314,7 @@ test "a floor that's in service isn't also called unreachable" {
   shaft.fit(4, none)
   shaft.fit(6, 4)
   shaft.set_cut(5, true)
-  census = shaft.settle() else panic("a quiet loop settles")
-  expect text(census, floors).lines()[..7].join("\n") == """
+  expect text(settled(edit shaft), floors).lines()[..7].join("\n") == """
     Floor  Board  State
     6      #9     out of service: remembers floor 4
     5      #6     in service
@@ -392,23 +325,16 @@ test "a floor that's in service isn't also called unreachable" {
     """
 }
 
-type Trouble = mix_up(MixUp) | fault(Fault) | unlisted(Cable)
-type Troubles = List<Trouble> where it.size <= 4
+type Trouble = Work
+  where it is :swap(_, _)
+    | :spare(_, _)
+    | :replace(_)
+    | :cut(_)
+    | :kill(_)
+    | :bypass(_)
+    | :unlisted(_)
 
-fn Shaft.suffer(edit self, trouble: Trouble) {
-  match trouble {
-    :mix_up(:swap(first, second)) => @swap(first, second)
-    :mix_up(:spare(place, memory)) => @fit(place, memory)
-    :mix_up(:replace(place)) | :fault(:replace(place)) => @fit(place, none)
-    :fault(:cut(cable)) => @set_cut(cable, true)
-    :fault(:kill(place)) => {
-      @fit(place, none)  // The landing may have no working board to kill.
-      @kill(place)
-    }
-    :fault(:bypass(place)) => @bypass(place)
-    :unlisted(place) => @splice(place)
-  }
-}
+type Troubles = List<Trouble> where it.size <= 4
 
 // Returns what the table has in the Floor column for a board, such as "#4".
 fn floor_shown(page: Str, board: Str) -> Text {
@@ -422,10 +348,10 @@ test "whatever is wrong, a swap is only stated as a fact if the table shows both
   second: Place,
   troubles: Troubles,
 ) {
-  var shaft = Shaft.new(names.size, 1)
-  shaft.swap(first, second)
-  for trouble in troubles { shaft.suffer(trouble) }
-  census = shaft.settle() else panic("a quiet loop settles")
+  var site = Site.new()
+  site.undergo(:swap(first, second))
+  for work in troubles { site.undergo(work) }
+  census = settled(edit site.shaft)
   page = text(census, names)
 
   var expected = List<Text>()
@@ -548,13 +474,13 @@ test "whatever is wrong, a skipped floor is called skipped or unreachable, and n
   second: Place,
   troubles: Troubles,
 ) {
-  skips = Skips.of([first, second])
-  page = report_after((edit shaft) => {
-    shaft.bypass(first)
-    shaft.set_skips(skips)
-    for trouble in troubles { shaft.suffer(trouble) }
-  })
+  var site = Site.new()
+  site.undergo(:bypass(first))
+  site.undergo(:skip_two(first, second))
+  for work in troubles { site.undergo(work) }
+  page = site.report()
 
+  skips = Skips.of([first, second])
   hidden = page.lines().filter(line => line.ends_with("unreachable, condition unknown"))
   unreachable = hidden.flat_map(row => floors_in(row))
   for floor, name in names {
@@ -568,18 +494,13 @@ test "whatever is wrong, a skipped floor is called skipped or unreachable, and n
 
 test "with true skips, the report still sends the mechanic to every break and hidden landing" {
   skipped = each(0..5)
-  replaced = each(0..5)
-  var site = Site { ..sound_site(), breaks: [each(0..=5), each(0..=5)] }
-  site.sockets[replaced] = :live(6)
-  site.sockets[skipped] = each(Socket.bypassed, Socket.dead)
-  page = report_after((edit shaft) => {
-    for cable in site.breaks { shaft.set_cut(Size(cable), true) }
-    shaft.fit(replaced, none)
-    if site.sockets[skipped] is :dead { shaft.kill(skipped) } else { shaft.bypass(skipped) }
-    shaft.set_skips(Skips.of([skipped]))
-  })
+  var site = Site.new()
+  for cable in [each(0..=5), each(0..=5)] { site.undergo(:cut(cable)) }
+  site.undergo(:replace(each(0..5)))
+  site.undergo(each(Work.bypass(skipped), :kill(skipped)))
+  site.undergo(:skip_one(skipped))
 
-  if site.sockets[skipped] is :dead { site.breaks.extend([skipped, skipped + 1]) }
+  page = site.report()
   site.expect_stretch(page)
   site.expect_unreachable(page)
 }
@@ -621,18 +542,17 @@ test "whatever is wrong, the log has the floors that a mechanic would pick out o
   is_running: Bool,
   noise: Noise,
 ) {
-  var shaft = Shaft.new(names.size, 1), skipped = List<Size>()
-  shaft.noise = noise
-  if is_running { _ = shaft.settle() }
+  var site = Site.new(noise: noise), skipped = List<Size>()
+  if is_running { _ = site.shaft.settle() }
   for place in bypassed {
-    shaft.bypass(place)
+    site.undergo(:bypass(place))
     skipped.push(place)
   }
 
   if wrongly_skipped is some(floor) { skipped.push(floor) }
-  shaft.set_skips(Skips.of(skipped))
-  for trouble in troubles { shaft.suffer(trouble) }
-  census = shaft.settle() else panic("a loop with this little noise settles")
+  site.shaft.set_skips(Skips.of(skipped))
+  for work in troubles { site.undergo(work) }
+  census = settled(edit site.shaft)
 
   page = text(census, names)
   in_service = floors_with_state(page, "in service")
