@@ -15,6 +15,13 @@ fn with_tool(scene: fn()) {
   scenarios.run(main, autostart: false, files: [("visit", visit)], scene)
 }
 
+// Plays a scenario, and expects exactly this output. Most of these shafts need a mechanic.
+fn expect_report(steps: Str, report: Str, args: Str = "", exit_code: u8 = 1) {
+  with_tool(() => {
+    expect run_command(args, input: steps) == CommandResult { exit_code, stdout: report }
+  })
+}
+
 // The tick in each heading depends on the noise.
 fn without_headings(output: Str) -> Text {
   output.lines().filter(line => not line.starts_with("Report ")).join("\n")
@@ -102,11 +109,8 @@ test "a reader that goes away ends the tool with 141" with scenarios {
   })
 }
 
-fn expect_trouble(scenario: Str, report: Str, args: Str = "") {
-  expect run_command(args, input: scenario) == CommandResult { exit_code: 1, stdout: report }
-}
-
 test "a second-hand board doesn't take a swapped one's place in the report" with scenarios {
+  steps = "floors G 1 2 3 4\nswap 1 3\nspare G from 4\n"
   report = """
     Report 1, at tick 48
     Floor  Board  State
@@ -120,10 +124,11 @@ test "a second-hand board doesn't take a swapped one's place in the report" with
 
     """
 
-  with_tool(() => expect_trouble("floors G 1 2 3 4\nswap 1 3\nspare G from 4\n", report))
+  expect_report(steps, report)
 }
 
 test "two second-hand boards aren't called swapped with each other" with scenarios {
+  steps = "floors G 1 2 3 4\nspare 2 from 4\nspare 3 from 1\n"
   report = """
     Report 1, at tick 48
     Floor  Board  State
@@ -137,10 +142,11 @@ test "two second-hand boards aren't called swapped with each other" with scenari
 
     """
 
-  with_tool(() => expect_trouble("floors G 1 2 3 4\nspare 2 from 4\nspare 3 from 1\n", report))
+  expect_report(steps, report)
 }
 
 test "a blank board among moved ones doesn't hide a swap" with scenarios {
+  steps = "floors G 1 2 3 4\nswap G 3\nswap 2 4\nwipe G\n"
   report = """
     Report 1, at tick 48
     Floor  Board  State
@@ -155,10 +161,11 @@ test "a blank board among moved ones doesn't hide a swap" with scenarios {
 
     """
 
-  with_tool(() => expect_trouble("floors G 1 2 3 4\nswap G 3\nswap 2 4\nwipe G\n", report))
+  expect_report(steps, report)
 }
 
 test "a blank board among moved ones doesn't make up a swap" with scenarios {
+  steps = "floors G 1 2\nreplace 2\nswap 2 1\nswap 2 G\n"
   report = """
     Report 1, at tick 42
     Floor  Board  State
@@ -171,10 +178,11 @@ test "a blank board among moved ones doesn't make up a swap" with scenarios {
 
     """
 
-  with_tool(() => expect_trouble("floors G 1 2\nreplace 2\nswap 2 1\nswap 2 G\n", report))
+  expect_report(steps, report)
 }
 
 test "a swap is named beside a second-hand board, through noise and a break" with scenarios {
+  steps = "floors G 1 2 3 4 5 6\nnoise 20\nswap 1 4\nspare 6 from 3\ncut above 1\n"
   report = """
     Report 1, at tick 123
     Floor  Board  State
@@ -192,15 +200,11 @@ test "a swap is named beside a second-hand board, through noise and a break" wit
 
     """
 
-  with_tool(
-    () => expect_trouble(
-      "floors G 1 2 3 4 5 6\nnoise 20\nswap 1 4\nspare 6 from 3\ncut above 1\n",
-      report,
-    )
-  )
+  expect_report(steps, report)
 }
 
 test "two second-hand boards aren't called swapped in a short count" with scenarios {
+  steps = "floors G 1 2 3 4 5 6\nspare 2 from 4\nspare 3 from 1\nbypass 6\n"
   report = """
     Report 1, at tick 51
     Floor  Board  State
@@ -217,12 +221,11 @@ test "two second-hand boards aren't called swapped in a short count" with scenar
 
     """
 
-  with_tool(
-    () => expect_trouble("floors G 1 2 3 4 5 6\nspare 2 from 4\nspare 3 from 1\nbypass 6\n", report)
-  )
+  expect_report(steps, report)
 }
 
 test "a swap is named even if an unlisted landing leaves its floors unknown" with scenarios {
+  steps = "floors G 1 2 3 4\nswap 1 3\nunlisted M above G\n"
   report = """
     Report 1, at tick 51
     Floor  Board  State
@@ -237,10 +240,11 @@ test "a swap is named even if an unlisted landing leaves its floors unknown" wit
 
     """
 
-  with_tool(() => expect_trouble("floors G 1 2 3 4\nswap 1 3\nunlisted M above G\n", report))
+  expect_report(steps, report)
 }
 
 test "a board at home beside a dead one is only called possibly swapped" with scenarios {
+  steps = "floors G 1 2 3 4\nswap 1 3\nkill 3\n"
   report = """
     Report 1, at tick 109
     Floor   Board  State
@@ -255,10 +259,11 @@ test "a board at home beside a dead one is only called possibly swapped" with sc
 
     """
 
-  with_tool(() => expect_trouble("floors G 1 2 3 4\nswap 1 3\nkill 3\n", report))
+  expect_report(steps, report)
 }
 
 test "possible and sure swaps are listed together, from the bottom up" with scenarios {
+  steps = "floors G 1 2 3 4 5 6 7\nswap 1 3\nbypass 2\nswap 5 6\n"
   report = """
     Report 1, at tick 54
     Floor   Board  State
@@ -275,10 +280,11 @@ test "possible and sure swaps are listed together, from the bottom up" with scen
 
     """
 
-  with_tool(() => expect_trouble("floors G 1 2 3 4 5 6 7\nswap 1 3\nbypass 2\nswap 5 6\n", report))
+  expect_report(steps, report)
 }
 
 test "a swap is only possible if just one of its two floors is in doubt" with scenarios {
+  steps = "floors G 1 2 3 4\nswap 1 4\nbypass 3\n"
   report = """
     Report 1, at tick 45
     Floor   Board  State
@@ -291,10 +297,11 @@ test "a swap is only possible if just one of its two floors is in doubt" with sc
 
     """
 
-  with_tool(() => expect_trouble("floors G 1 2 3 4\nswap 1 4\nbypass 3\n", report))
+  expect_report(steps, report)
 }
 
 test "a misplaced known neighbor holds back the new boards on both sides of it" with scenarios {
+  steps = "floors G 1 2 3 4\nunlisted M above G\nreplace 2\nbypass 3\n"
   report = """
     Report 1, at tick 48
     Floor  Board  State
@@ -309,12 +316,11 @@ test "a misplaced known neighbor holds back the new boards on both sides of it" 
 
     """
 
-  with_tool(
-    () => expect_trouble("floors G 1 2 3 4\nunlisted M above G\nreplace 2\nbypass 3\n", report)
-  )
+  expect_report(steps, report)
 }
 
 test "new boards take their floors once the misplaced known neighbor is wiped" with scenarios {
+  steps = "floors G 1 2 3 4\nswap 1 2\nreplace 1 3\nreport\nwipe 2\n"
   report = """
     Report 1, at tick 48
     Floor  Board  State
@@ -338,13 +344,11 @@ test "new boards take their floors once the misplaced known neighbor is wiped" w
 
     """
 
-  with_tool(() => {
-    result = run_command("", input: "floors G 1 2 3 4\nswap 1 2\nreplace 1 3\nreport\nwipe 2\n")
-    expect result == CommandResult { exit_code: 0, stdout: report }
-  })
+  expect_report(steps, report, exit_code: 0)
 }
 
 test "a misplaced known neighbor holds back every new board in a short count too" with scenarios {
+  steps = "floors G 1 2 3 4 5 6 7\nreplace 1 2 5\nspare 3 from 1\nbypass 7\n"
   report = """
     Report 1, at tick 54
     Floor  Board  State
@@ -364,16 +368,12 @@ test "a misplaced known neighbor holds back every new board in a short count too
 
     """
 
-  with_tool(
-    () => expect_trouble(
-      "floors G 1 2 3 4 5 6 7\nreplace 1 2 5\nspare 3 from 1\nbypass 7\n",
-      report,
-    )
-  )
+  expect_report(steps, report)
 }
 
 test "a misplaced board that isn't a known neighbor only holds back the board on its floor"
     with scenarios {
+  steps = "floors G 1 2 3 4 5\nswap 1 3\nreplace 3 5\n"
   report = """
     Report 1, at tick 51
     Floor  Board  State
@@ -388,10 +388,11 @@ test "a misplaced board that isn't a known neighbor only holds back the board on
 
     """
 
-  with_tool(() => expect_trouble("floors G 1 2 3 4 5\nswap 1 3\nreplace 3 5\n", report))
+  expect_report(steps, report)
 }
 
 test "a replacement beside a bypass learns its floor once that's skipped" with scenarios {
+  steps = "floors G 1 2 3 4\nbypass 1\nreplace 2\nreport\nskip 1\n"
   report = """
     Report 1, at tick 45
     Floor   Board  State
@@ -412,13 +413,11 @@ test "a replacement beside a bypass learns its floor once that's skipped" with s
 
     """
 
-  steps = "floors G 1 2 3 4\nbypass 1\nreplace 2\nreport\nskip 1\n"
-  with_tool(() => {
-    expect run_command("", input: steps) == CommandResult { exit_code: 0, stdout: report }
-  })
+  expect_report(steps, report, exit_code: 0)
 }
 
 test "a shaft of new boards counts itself past two skipped floors" with scenarios {
+  steps = "floors G 1 2 3 4 5\nreplace *\nbypass G\nbypass 3\nskip G 3\n"
   report = """
     Report 1, at tick 45
     Floor  Board  State
@@ -432,13 +431,11 @@ test "a shaft of new boards counts itself past two skipped floors" with scenario
 
     """
 
-  steps = "floors G 1 2 3 4 5\nreplace *\nbypass G\nbypass 3\nskip G 3\n"
-  with_tool(() => {
-    expect run_command("", input: steps) == CommandResult { exit_code: 0, stdout: report }
-  })
+  expect_report(steps, report, exit_code: 0)
 }
 
 test "a board from a skipped floor holds back a new one until it's wiped" with scenarios {
+  steps = "floors G 1 2 3 4 5\nkill 1\nswap 1 4\nbypass 4\nskip 4\nreplace 5\nreport\nwipe 1\n"
   report = """
     Report 1, at tick 48
     Floor  Board  State
@@ -463,13 +460,11 @@ test "a board from a skipped floor holds back a new one until it's wiped" with s
 
     """
 
-  steps = "floors G 1 2 3 4 5\nkill 1\nswap 1 4\nbypass 4\nskip 4\nreplace 5\nreport\nwipe 1\n"
-  with_tool(() => {
-    expect run_command("", input: steps) == CommandResult { exit_code: 0, stdout: report }
-  })
+  expect_report(steps, report, exit_code: 0)
 }
 
 test "a board on a skipped floor is one too many until the skip is taken back" with scenarios {
+  steps = "floors G 1 2 3\nbypass 1\nskip 1\nreport\nreplace 1\nreport\nunskip 1\n"
   report = """
     Report 1, at tick 42
     Floor  Board  State
@@ -498,13 +493,11 @@ test "a board on a skipped floor is one too many until the skip is taken back" w
 
     """
 
-  steps = "floors G 1 2 3\nbypass 1\nskip 1\nreport\nreplace 1\nreport\nunskip 1\n"
-  with_tool(() => {
-    expect run_command("", input: steps) == CommandResult { exit_code: 0, stdout: report }
-  })
+  expect_report(steps, report, exit_code: 0)
 }
 
 test "a board's row leaves out a skipped floor" with scenarios {
+  steps = "floors G 1 2 3 4\nbypass 2\nskip 2\nbypass 3\nreplace 1\n"
   report = """
     Report 1, at tick 42
     Floor   Board  State
@@ -516,12 +509,11 @@ test "a board's row leaves out a skipped floor" with scenarios {
 
     """
 
-  with_tool(
-    () => expect_trouble("floors G 1 2 3 4\nbypass 2\nskip 2\nbypass 3\nreplace 1\n", report)
-  )
+  expect_report(steps, report)
 }
 
 test "a skipped floor with a dead board is called unreachable" with scenarios {
+  steps = "floors G 1 2 3 4\nkill 1\nreplace 2\nskip 1\n"
   report = """
     Report 1, at tick 109
     Floor  Board  State
@@ -534,10 +526,11 @@ test "a skipped floor with a dead board is called unreachable" with scenarios {
 
     """
 
-  with_tool(() => expect_trouble("floors G 1 2 3 4\nkill 1\nreplace 2\nskip 1\n", report))
+  expect_report(steps, report)
 }
 
 test "a swap with a board that remembers a skipped floor is noticed" with scenarios {
+  steps = "floors G 1 2 3\nswap 1 2\nskip 2\n"
   report = """
     Report 1, at tick 45
     Floor  Board  State
@@ -551,7 +544,7 @@ test "a swap with a board that remembers a skipped floor is noticed" with scenar
 
     """
 
-  with_tool(() => expect_trouble("floors G 1 2 3\nswap 1 2\nskip 2\n", report))
+  expect_report(steps, report)
 }
 
 test "skipping every floor is a wrong scenario" with scenarios {
@@ -570,11 +563,8 @@ test "a step that changes no skip still restarts the controller" with scenarios 
   })
 }
 
-fn expect_log(scenario: Str, exit_code: u8, report: Str) {
-  expect run_command("--log", input: scenario) == CommandResult { exit_code, stdout: report }
-}
-
 test "a sound shaft gets the lines for the log too" with scenarios {
+  steps = "floors G 1 2 3\nreplace 2\n"
   report = """
     Report 1, at tick 45
     Floor  Board  State
@@ -588,10 +578,11 @@ test "a sound shaft gets the lines for the log too" with scenarios {
 
     """
 
-  with_tool(() => expect_log("floors G 1 2 3\nreplace 2\n", 0, report))
+  expect_report(steps, report, args: "--log", exit_code: 0)
 }
 
 test "the log calls swapped boards' floors faulty" with scenarios {
+  steps = "floors B G 1 2 3 4 5\nswap 2 4\ncut above G\n"
   report = """
     Report 1, at tick 118
     Floor  Board  State
@@ -610,10 +601,11 @@ test "the log calls swapped boards' floors faulty" with scenarios {
 
     """
 
-  with_tool(() => expect_log("floors B G 1 2 3 4 5\nswap 2 4\ncut above G\n", 1, report))
+  expect_report(steps, report, args: "--log")
 }
 
 test "each report gets its own log, which leaves out a skipped floor" with scenarios {
+  steps = "floors G 1 2 3 4 5\nbypass 1\nreplace 2\nreport\nskip 1\n"
   report = """
     Report 1, at tick 48
     Floor   Board  State
@@ -640,12 +632,11 @@ test "each report gets its own log, which leaves out a skipped floor" with scena
 
     """
 
-  with_tool(
-    () => expect_log("floors G 1 2 3 4 5\nbypass 1\nreplace 2\nreport\nskip 1\n", 0, report)
-  )
+  expect_report(steps, report, args: "--log", exit_code: 0)
 }
 
 test "a skipped floor ends a run in the log" with scenarios {
+  steps = "floors G 1 2 3 4 5 6\nreplace *\nbypass 3\nskip 3\nbypass 6\n"
   report = """
     Report 1, at tick 48
     Floor   Board  State
@@ -661,12 +652,11 @@ test "a skipped floor ends a run in the log" with scenarios {
 
     """
 
-  with_tool(
-    () => expect_log("floors G 1 2 3 4 5 6\nreplace *\nbypass 3\nskip 3\nbypass 6\n", 1, report)
-  )
+  expect_report(steps, report, args: "--log")
 }
 
 test "the log leaves out an unlisted landing" with scenarios {
+  steps = "floors G 1 2 3\nunlisted M above G\nreport\nreplace 2\n"
   report = """
     Report 1, at tick 48
     Floor  Board  State
@@ -692,7 +682,7 @@ test "the log leaves out an unlisted landing" with scenarios {
 
     """
 
-  with_tool(() => expect_log("floors G 1 2 3\nunlisted M above G\nreport\nreplace 2\n", 1, report))
+  expect_report(steps, report, args: "--log")
 }
 
 test "the log follows a visit from a file, with a seed" with scenarios {
@@ -743,20 +733,18 @@ test "the log follows a visit from a file, with a seed" with scenarios {
 }
 
 test "a count that didn't settle gets no log" with scenarios {
+  steps = "floors G 1 2 3 4 5 6 7 8 9 10 11\nnoise 90\n"
   report = """
     Report 1, at tick 1760
     The count didn't settle, so no floor is confirmed. Inspect the whole loop for noise.
 
     """
 
-  steps = "floors G 1 2 3 4 5 6 7 8 9 10 11\nnoise 90\n"
-  with_tool(() => {
-    result = run_command("--seed 1 --log", input: steps)
-    expect result == CommandResult { exit_code: 1, stdout: report }
-  })
+  expect_report(steps, report, args: "--seed 1 --log")
 }
 
 test "the log calls the floors between two breaks neither working nor faulty" with scenarios {
+  steps = "floors G 1 2 3 4\ncut above G\ncut below 4\n"
   report = """
     Report 1, at tick 103
     Floor   Board  State
@@ -771,7 +759,7 @@ test "the log calls the floors between two breaks neither working nor faulty" wi
 
     """
 
-  with_tool(() => expect_log("floors G 1 2 3 4\ncut above G\ncut below 4\n", 1, report))
+  expect_report(steps, report, args: "--log")
 }
 
 fn is_log_line(line: Str) -> Bool {
@@ -833,7 +821,7 @@ test "a mended break doesn't combine with a later skip" with scenarios {
 
     """
 
-  with_tool(() => expect_trouble(steps, report, "--seed 22"))
+  expect_report(steps, report, args: "--seed 22")
 }
 
 test "a mended break doesn't combine with a later unlisted landing" with scenarios {
@@ -866,7 +854,7 @@ test "a mended break doesn't combine with a later unlisted landing" with scenari
 
     """
 
-  with_tool(() => expect_trouble(steps, report, "--seed 979"))
+  expect_report(steps, report, args: "--seed 979")
 }
 
 test "a dead board that was replaced doesn't combine with a later unlisted landing" with scenarios {
@@ -893,7 +881,7 @@ test "a dead board that was replaced doesn't combine with a later unlisted landi
 
     """
 
-  with_tool(() => expect_trouble(steps, report, "--seed 323"))
+  expect_report(steps, report, args: "--seed 323")
 }
 
 test "a `#` in a name is refused, and doesn't cut the floor list short" with scenarios {
@@ -938,7 +926,7 @@ test "a dead board's floor is logged as unreachable, until it's skipped" with sc
 
     """
 
-  with_tool(() => expect_log(steps, 1, report))
+  expect_report(steps, report, args: "--log")
 }
 
 test "the log's unreachable line leaves out a skipped floor between two breaks" with scenarios {
@@ -989,7 +977,7 @@ test "the log's unreachable line leaves out a skipped floor between two breaks" 
 
     """
 
-  with_tool(() => expect_log(steps, 1, report))
+  expect_report(steps, report, args: "--log")
 }
 
 test "a board's row doesn't offer the floors that others serve" with scenarios {
@@ -1023,7 +1011,7 @@ test "a board's row doesn't offer the floors that others serve" with scenarios {
 
     """
 
-  with_tool(() => expect_log(steps, 1, report))
+  expect_report(steps, report, args: "--log")
 }
 
 test "narrower rows can show a swapped pair, though one is a known neighbor" with scenarios {
@@ -1052,5 +1040,5 @@ test "narrower rows can show a swapped pair, though one is a known neighbor" wit
 
     """
 
-  with_tool(() => expect_trouble(steps, report))
+  expect_report(steps, report)
 }
