@@ -27,6 +27,12 @@ fn without_headings(output: Str) -> Text {
   output.lines().filter(line => not line.starts_with("Report ")).join("\n")
 }
 
+fn refusal(message: Str) -> CommandResult {
+  CommandResult { exit_code: 2, stderr: "landings: {message}\n" }
+}
+
+// ---- The command line and the exit codes
+
 test "each report is printed, and the last one sets the exit code" with scenarios {
   with_tool(() => {
     result = run_command("visit --seed {each(1, 2, 3)}")
@@ -50,6 +56,13 @@ test "a seed repeats its run" with scenarios {
   with_tool(() => {
     expect run_command("visit --seed 7") == run_command("--seed 7", input: visit)
     expect run_command("visit --seed 7") != run_command("visit --seed 8")
+  })
+}
+
+test "the help gives `--log`, and its three lines" with scenarios {
+  with_tool(() => {
+    help = run_command("--help").stdout
+    for word in ["--log", "working", "faulty", "unreachable"] { expect help.contains(word) }
   })
 }
 
@@ -86,9 +99,15 @@ test "a count that never settles confirms nothing" with scenarios {
   })
 }
 
-fn refusal(message: Str) -> CommandResult {
-  CommandResult { exit_code: 2, stderr: "landings: {message}\n" }
+test "a reader that goes away ends the tool with 141" with scenarios {
+  with_tool(() => {
+    process = start_command("visit")
+    process.close_output()
+    expect process.wait_for_exit(1m) == 141
+  })
 }
+
+// ---- Wrong scenarios
 
 test "a wrong scenario exits with 2, and prints no report" with scenarios {
   with_tool(() => {
@@ -101,13 +120,57 @@ test "a wrong scenario exits with 2, and prints no report" with scenarios {
   })
 }
 
-test "a reader that goes away ends the tool with 141" with scenarios {
+test "a `#` in a name is refused, and doesn't cut the floor list short" with scenarios {
   with_tool(() => {
-    process = start_command("visit")
-    process.close_output()
-    expect process.wait_for_exit(1m) == 141
+    expect run_command("", input: "# The tower\nfloors G 1 2 P#1 P#2\n")
+      == refusal("line 2: `P#1` has a `#` in it, but a comment can only start where a word could")
   })
 }
+
+test "skipping every floor is a wrong scenario" with scenarios {
+  with_tool(() => {
+    expect run_command("", input: "floors G 1\nskip G\nskip 1\n")
+      == refusal("line 3: that would leave every floor skipped")
+  })
+}
+
+// ---- The rows of the table
+
+test "a board's row doesn't offer the floors that others serve" with scenarios {
+  steps = """
+    floors G 1 2 3 4 5 6
+    bypass G
+    bypass 1
+    replace 4
+    spare 6 from 4
+    cut above 4
+    wait 300
+    """
+
+  report = """
+    Report 1, at tick 333
+    Floor  Board  State
+    6      #9     out of service: remembers floor 4
+    5      #6     in service
+                  -- break --
+    4      #8     unassigned: its count contradicts what others remember
+    3      #4     in service
+    2      #3     in service
+    1      -      no board on the loop
+    G      -      no board on the loop
+    Short count: 5 boards answered for a list of 7 floors.
+    Contradiction: the floors that other boards remember leave none for board #8.
+    Misplaced: board #9 remembers floor 4, but the count puts it on 6.
+    Inspect the cable between floor 4 and floor 5.
+    Working (3): 2, 3, 5
+    Faulty (4): G, 1, 4, 6
+
+    """
+
+  expect_report(steps, report, args: "--log")
+}
+
+// ---- Swapped and second-hand boards
 
 test "a second-hand board doesn't take a swapped one's place in the report" with scenarios {
   steps = "floors G 1 2 3 4\nswap 1 3\nspare G from 4\n"
@@ -300,6 +363,37 @@ test "a swap is only possible if just one of its two floors is in doubt" with sc
   expect_report(steps, report)
 }
 
+test "narrower rows can show a swapped pair, though one is a known neighbor" with scenarios {
+  steps = """
+    floors G 1 2 3 4 5
+    swap 1 2
+    swap G 3
+    replace G #3 failed, see job#12
+    bypass 5
+    wait 300
+    """
+
+  report = """
+    Report 1, at tick 333
+    Floor  Board  State
+    5      -      no board on the loop
+    4      #5     in service
+    3      #1     out of service: remembers floor G
+    2      #2     out of service: remembers floor 1
+    1      #3     out of service: remembers floor 2
+    G      #7     unassigned: its count contradicts what others remember
+    Short count: 5 boards answered for a list of 6 floors.
+    Swapped: boards #3 and #2, which belong on floors 2 and 1.
+    Contradiction: the floors that other boards remember leave none for board #7.
+    Misplaced: board #1 remembers floor G, but the count puts it on 3.
+
+    """
+
+  expect_report(steps, report)
+}
+
+// ---- Known neighbors
+
 test "a misplaced known neighbor holds back the new boards on both sides of it" with scenarios {
   steps = "floors G 1 2 3 4\nunlisted M above G\nreplace 2\nbypass 3\n"
   report = """
@@ -390,6 +484,8 @@ test "a misplaced board that isn't a known neighbor only holds back the board on
 
   expect_report(steps, report)
 }
+
+// ---- Skipped floors
 
 test "a replacement beside a bypass learns its floor once that's skipped" with scenarios {
   steps = "floors G 1 2 3 4\nbypass 1\nreplace 2\nreport\nskip 1\n"
@@ -547,13 +643,6 @@ test "a swap with a board that remembers a skipped floor is noticed" with scenar
   expect_report(steps, report)
 }
 
-test "skipping every floor is a wrong scenario" with scenarios {
-  with_tool(() => {
-    expect run_command("", input: "floors G 1\nskip G\nskip 1\n")
-      == refusal("line 3: that would leave every floor skipped")
-  })
-}
-
 test "a step that changes no skip still restarts the controller" with scenarios {
   with_tool(() => {
     idle = run_command("", input: "floors G 1 2\nreport\nwait 0")
@@ -562,6 +651,110 @@ test "a step that changes no skip still restarts the controller" with scenarios 
     expect restarted.stdout != idle.stdout  // Its second report takes more ticks.
   })
 }
+
+// ---- Faults that follow a repair
+
+test "new boards learn no floor from a wrong skip that comes just after a repair" with scenarios {
+  steps =
+    "floors G 1 2\nreplace *\ncut above G\ncut above 1\nreport\nnoise 30\nmend above 1\nskip G"
+  with_tool(() => {
+    result = run_command("--seed 49", input: steps)
+    expect result.exit_code == 1 and not result.stdout.contains("in service")
+    expect result.stdout.count("unassigned: contradictory counts") == 3
+  })
+}
+
+test "a mended break doesn't combine with a later skip" with scenarios {
+  steps = """
+    floors G 1 2
+    replace *
+    cut above G
+    cut above 1
+    wait 100
+    noise 30
+    mend above 1
+    skip G
+    wait 300
+    noise 0
+    wait 300
+    """
+
+  report = """
+    Report 1, at tick 733
+    Floor   Board  State
+    ?       #6     unassigned: contradictory counts, 2 below and 0 above
+    ?       #5     unassigned: contradictory counts, 1 below and 1 above
+    G to 2  ?      unreachable, condition unknown
+    ?       #4     unassigned: contradictory counts, 0 below and 2 above
+    Contradictory counts: 3 boards answered for a list of 3 floors, with 1 skipped. Look for an unlisted landing, or a board on a skipped floor.
+    Inspect the cable between board #4 and board #5. It may have more than one break, or a dead board.
+
+    """
+
+  expect_report(steps, report, args: "--seed 22")
+}
+
+test "a mended break doesn't combine with a later unlisted landing" with scenarios {
+  steps = """
+    floors G 1 2 3 4
+    replace *
+    cut above 3
+    cut above 4
+    wait 100
+    noise 30
+    mend above 4
+    unlisted M above 1
+    wait 300
+    noise 0
+    wait 300
+    """
+
+  report = """
+    Report 1, at tick 733
+    Floor   Board  State
+    ?       #10    unassigned: contradictory counts, 5 below and 0 above
+    G to 4  ?      unreachable, condition unknown
+    ?       #9     unassigned: contradictory counts, 4 below and 1 above
+    ?       #8     unassigned: contradictory counts, 3 below and 2 above
+    ?       #11    unassigned: contradictory counts, 2 below and 3 above
+    ?       #7     unassigned: contradictory counts, 1 below and 4 above
+    ?       #6     unassigned: contradictory counts, 0 below and 5 above
+    Contradictory counts: 6 boards answered for a list of 5 floors. Look for an unlisted landing.
+    Inspect the cable between board #9 and board #10. It may have more than one break, or a dead board.
+
+    """
+
+  expect_report(steps, report, args: "--seed 979")
+}
+
+test "a dead board that was replaced doesn't combine with a later unlisted landing" with scenarios {
+  steps = """
+    floors G 1
+    replace G
+    kill 1
+    wait 100
+    noise 30
+    replace 1
+    unlisted M below G
+    wait 300
+    noise 0
+    wait 300
+    """
+
+  report = """
+    Report 1, at tick 733
+    Floor  Board  State
+    ?      #4     unassigned: contradictory counts, 2 below and 0 above
+    ?      #3     unassigned: contradictory counts, 1 below and 1 above
+    ?      #5     unassigned: contradictory counts, 0 below and 2 above
+    Contradictory counts: 3 boards answered for a list of 2 floors. Look for an unlisted landing.
+
+    """
+
+  expect_report(steps, report, args: "--seed 323")
+}
+
+// ---- The site log
 
 test "a sound shaft gets the lines for the log too" with scenarios {
   steps = "floors G 1 2 3\nreplace 2\n"
@@ -762,135 +955,6 @@ test "the log calls the floors between two breaks neither working nor faulty" wi
   expect_report(steps, report, args: "--log")
 }
 
-fn is_log_line(line: Str) -> Bool {
-  ["Working", "Faulty", "Unreachable"].any(label => line.starts_with("{label} ("))
-}
-
-test "`--log` changes nothing else that's printed, nor the exit code" with scenarios {
-  with_tool(() => {
-    fault = each("wait 1", "swap G 2", "kill 1", "skip 1", "noise 100", "bypass G\nreboot G")
-    steps = "{visit}\nreport\n{fault}"
-    seed = each(1, 2)
-    logged = run_command("--log --seed {seed}", input: steps)
-    rest = logged.stdout.split('\n').filter(line => not is_log_line(line)).join("\n")
-    expect CommandResult { ..logged, stdout: rest } == run_command("--seed {seed}", input: steps)
-  })
-}
-
-test "the help gives `--log`, and its three lines" with scenarios {
-  with_tool(() => {
-    help = run_command("--help").stdout
-    for word in ["--log", "working", "faulty", "unreachable"] { expect help.contains(word) }
-  })
-}
-
-test "new boards learn no floor from a wrong skip that comes just after a repair" with scenarios {
-  steps =
-    "floors G 1 2\nreplace *\ncut above G\ncut above 1\nreport\nnoise 30\nmend above 1\nskip G"
-  with_tool(() => {
-    result = run_command("--seed 49", input: steps)
-    expect result.exit_code == 1 and not result.stdout.contains("in service")
-    expect result.stdout.count("unassigned: contradictory counts") == 3
-  })
-}
-
-test "a mended break doesn't combine with a later skip" with scenarios {
-  steps = """
-    floors G 1 2
-    replace *
-    cut above G
-    cut above 1
-    wait 100
-    noise 30
-    mend above 1
-    skip G
-    wait 300
-    noise 0
-    wait 300
-    """
-
-  report = """
-    Report 1, at tick 733
-    Floor   Board  State
-    ?       #6     unassigned: contradictory counts, 2 below and 0 above
-    ?       #5     unassigned: contradictory counts, 1 below and 1 above
-    G to 2  ?      unreachable, condition unknown
-    ?       #4     unassigned: contradictory counts, 0 below and 2 above
-    Contradictory counts: 3 boards answered for a list of 3 floors, with 1 skipped. Look for an unlisted landing, or a board on a skipped floor.
-    Inspect the cable between board #4 and board #5. It may have more than one break, or a dead board.
-
-    """
-
-  expect_report(steps, report, args: "--seed 22")
-}
-
-test "a mended break doesn't combine with a later unlisted landing" with scenarios {
-  steps = """
-    floors G 1 2 3 4
-    replace *
-    cut above 3
-    cut above 4
-    wait 100
-    noise 30
-    mend above 4
-    unlisted M above 1
-    wait 300
-    noise 0
-    wait 300
-    """
-
-  report = """
-    Report 1, at tick 733
-    Floor   Board  State
-    ?       #10    unassigned: contradictory counts, 5 below and 0 above
-    G to 4  ?      unreachable, condition unknown
-    ?       #9     unassigned: contradictory counts, 4 below and 1 above
-    ?       #8     unassigned: contradictory counts, 3 below and 2 above
-    ?       #11    unassigned: contradictory counts, 2 below and 3 above
-    ?       #7     unassigned: contradictory counts, 1 below and 4 above
-    ?       #6     unassigned: contradictory counts, 0 below and 5 above
-    Contradictory counts: 6 boards answered for a list of 5 floors. Look for an unlisted landing.
-    Inspect the cable between board #9 and board #10. It may have more than one break, or a dead board.
-
-    """
-
-  expect_report(steps, report, args: "--seed 979")
-}
-
-test "a dead board that was replaced doesn't combine with a later unlisted landing" with scenarios {
-  steps = """
-    floors G 1
-    replace G
-    kill 1
-    wait 100
-    noise 30
-    replace 1
-    unlisted M below G
-    wait 300
-    noise 0
-    wait 300
-    """
-
-  report = """
-    Report 1, at tick 733
-    Floor  Board  State
-    ?      #4     unassigned: contradictory counts, 2 below and 0 above
-    ?      #3     unassigned: contradictory counts, 1 below and 1 above
-    ?      #5     unassigned: contradictory counts, 0 below and 2 above
-    Contradictory counts: 3 boards answered for a list of 2 floors. Look for an unlisted landing.
-
-    """
-
-  expect_report(steps, report, args: "--seed 323")
-}
-
-test "a `#` in a name is refused, and doesn't cut the floor list short" with scenarios {
-  with_tool(() => {
-    expect run_command("", input: "# The tower\nfloors G 1 2 P#1 P#2\n")
-      == refusal("line 2: `P#1` has a `#` in it, but a comment can only start where a word could")
-  })
-}
-
 test "a dead board's floor is logged as unreachable, until it's skipped" with scenarios {
   steps = """
     floors G 1 2 3
@@ -980,65 +1044,17 @@ test "the log's unreachable line leaves out a skipped floor between two breaks" 
   expect_report(steps, report, args: "--log")
 }
 
-test "a board's row doesn't offer the floors that others serve" with scenarios {
-  steps = """
-    floors G 1 2 3 4 5 6
-    bypass G
-    bypass 1
-    replace 4
-    spare 6 from 4
-    cut above 4
-    wait 300
-    """
-
-  report = """
-    Report 1, at tick 333
-    Floor  Board  State
-    6      #9     out of service: remembers floor 4
-    5      #6     in service
-                  -- break --
-    4      #8     unassigned: its count contradicts what others remember
-    3      #4     in service
-    2      #3     in service
-    1      -      no board on the loop
-    G      -      no board on the loop
-    Short count: 5 boards answered for a list of 7 floors.
-    Contradiction: the floors that other boards remember leave none for board #8.
-    Misplaced: board #9 remembers floor 4, but the count puts it on 6.
-    Inspect the cable between floor 4 and floor 5.
-    Working (3): 2, 3, 5
-    Faulty (4): G, 1, 4, 6
-
-    """
-
-  expect_report(steps, report, args: "--log")
+fn is_log_line(line: Str) -> Bool {
+  ["Working", "Faulty", "Unreachable"].any(label => line.starts_with("{label} ("))
 }
 
-test "narrower rows can show a swapped pair, though one is a known neighbor" with scenarios {
-  steps = """
-    floors G 1 2 3 4 5
-    swap 1 2
-    swap G 3
-    replace G #3 failed, see job#12
-    bypass 5
-    wait 300
-    """
-
-  report = """
-    Report 1, at tick 333
-    Floor  Board  State
-    5      -      no board on the loop
-    4      #5     in service
-    3      #1     out of service: remembers floor G
-    2      #2     out of service: remembers floor 1
-    1      #3     out of service: remembers floor 2
-    G      #7     unassigned: its count contradicts what others remember
-    Short count: 5 boards answered for a list of 6 floors.
-    Swapped: boards #3 and #2, which belong on floors 2 and 1.
-    Contradiction: the floors that other boards remember leave none for board #7.
-    Misplaced: board #1 remembers floor G, but the count puts it on 3.
-
-    """
-
-  expect_report(steps, report)
+test "`--log` changes nothing else that's printed, nor the exit code" with scenarios {
+  with_tool(() => {
+    fault = each("wait 1", "swap G 2", "kill 1", "skip 1", "noise 100", "bypass G\nreboot G")
+    steps = "{visit}\nreport\n{fault}"
+    seed = each(1, 2)
+    logged = run_command("--log --seed {seed}", input: steps)
+    rest = logged.stdout.split('\n').filter(line => not is_log_line(line)).join("\n")
+    expect CommandResult { ..logged, stdout: rest } == run_command("--seed {seed}", input: steps)
+  })
 }
