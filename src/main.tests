@@ -59,6 +59,13 @@ test "a seed repeats its run" with scenarios {
   })
 }
 
+test "a seed that isn't a number exits with 2" with scenarios {
+  with_tool(() => {
+    result = run_command("--seed many", input: "floors G 1\n")
+    expect result.exit_code == 2 and result.stdout == "" and result.stderr.contains("--seed")
+  })
+}
+
 test "the help gives `--log`, and its three lines" with scenarios {
   with_tool(() => {
     help = run_command("--help").stdout
@@ -107,7 +114,7 @@ test "a reader that goes away ends the tool with 141" with scenarios {
   })
 }
 
-// ---- Wrong scenarios
+// ---- Reading a scenario
 
 test "a wrong scenario exits with 2, and prints no report" with scenarios {
   with_tool(() => {
@@ -134,7 +141,37 @@ test "skipping every floor is a wrong scenario" with scenarios {
   })
 }
 
-// ---- The rows of the table
+test "a byte order mark, tabs, CRLF and blank lines are read" with scenarios {
+  steps = "\u{feff}floors\tG  # one landing\r\n\r\nbypass G\r\nreport\r\n  replace G\r\nreport\r\nreboot G"
+  report = """
+    Report 1, at tick 34
+    Floor  Board  State
+    G      -      no board on the loop
+    Short count: 0 boards answered for a list of 1 floor.
+
+    Report 2, at tick 70
+    Floor  Board  State
+    G      #2     in service
+    The loop is closed, and every floor is in service.
+
+    Report 3, at tick 106
+    Floor  Board  State
+    G      #2     in service
+    The loop is closed, and every floor is in service.
+
+    """
+
+  expect_report(steps, report, exit_code: 0)
+}
+
+test "a dead board can't be wiped" with scenarios {
+  with_tool(() => {
+    expect run_command("", input: "floors G 1\nreport\nkill 1\nwipe 1\n")
+      == refusal("line 4: that landing has no working board")
+  })
+}
+
+// ---- Breaks, and the rows of the table
 
 test "a board's row doesn't offer the floors that others serve" with scenarios {
   steps = """
@@ -168,6 +205,97 @@ test "a board's row doesn't offer the floors that others serve" with scenarios {
     """
 
   expect_report(steps, report, args: "--log")
+}
+
+test "the stretch to inspect follows the breaks at the controller" with scenarios {
+  steps = """
+    floors G 1 2
+    cut above 2
+    report
+    cut below 2
+    report
+    cut below G
+    report
+    mend above 2
+    mend below 2
+    report
+    mend below G
+    """
+
+  report = """
+    Report 1, at tick 106
+    Floor  Board  State
+                  -- break --
+    2      #3     in service
+    1      #2     in service
+    G      #1     in service
+    Inspect the return cable, from floor 2 down.
+
+    Report 2, at tick 207
+    Floor  Board  State
+    2      ?      unreachable, condition unknown
+    1      #2     in service
+    G      #1     in service
+    Short count: 2 boards answered for a list of 3 floors.
+    Inspect the cable above floor 1, and the return cable. It may have more than one break, or a dead board.
+
+    Report 3, at tick 304
+    Floor   Board  State
+    G to 2  ?      unreachable, condition unknown
+    Short count: 0 boards answered for a list of 3 floors.
+    Inspect the whole loop, starting with both cables at the controller. It may have more than one break, or a dead board.
+
+    Report 4, at tick 378
+    Floor  Board  State
+    2      #3     in service
+    1      #2     in service
+    G      #1     in service
+                  -- break --
+    Inspect the cable between the controller and floor G.
+
+    Report 5, at tick 417
+    Floor  Board  State
+    2      #3     in service
+    1      #2     in service
+    G      #1     in service
+    The loop is closed, and every floor is in service.
+
+    """
+
+  expect_report(steps, report, exit_code: 0)
+}
+
+test "floors with no board go in their places, whether or not they're skipped" with scenarios {
+  steps = """
+    floors B G 1 2 3 4 5 6 7
+    bypass B
+    bypass G
+    bypass 2
+    bypass 3
+    bypass 4
+    bypass 7
+    replace 5
+    skip B 3 7
+    cut above 6
+    """
+
+  report = """
+    Report 1, at tick 106
+    Floor          Board  State
+    5 to 7         ?      unreachable, condition unknown
+    one of 4 to 6  #8     out of service: remembers floor 6
+    3              -      skipped
+    one of 2 to 5  #10    unassigned: its floor is ambiguous
+    1              #3     in service
+    G              -      no board on the loop
+    B              -      skipped
+    Short count: 3 boards answered for a list of 9 floors, with 3 skipped.
+    Unconfirmed: board #8 remembers floor 6, but the boards in reach leave that in doubt.
+    Inspect the cable above board #8, and the return cable. It may have more than one break, or a dead board.
+
+    """
+
+  expect_report(steps, report)
 }
 
 // ---- Swapped and second-hand boards
@@ -485,6 +613,39 @@ test "a misplaced board that isn't a known neighbor only holds back the board on
   expect_report(steps, report)
 }
 
+test "a spare on an unlisted landing stops the boards above it until it's wiped" with scenarios {
+  steps = "floors G 1 2 3 4\nunlisted M above G\nspare M from 4\nreport\nwipe M\n"
+  report = """
+    Report 1, at tick 51
+    Floor  Board  State
+    ?      #5     out of service: remembers floor 4
+    ?      #4     out of service: remembers floor 3
+    ?      #3     out of service: remembers floor 2
+    ?      #2     out of service: remembers floor 1
+    ?      #7     out of service: remembers floor 4
+    G      #1     in service
+    Contradictory counts: 6 boards answered for a list of 5 floors. Look for an unlisted landing.
+    Unconfirmed: board #7 remembers floor 4, but the boards in reach leave that in doubt.
+    Unconfirmed: board #2 remembers floor 1, but the boards in reach leave that in doubt.
+    Unconfirmed: board #3 remembers floor 2, but the boards in reach leave that in doubt.
+    Unconfirmed: board #4 remembers floor 3, but the boards in reach leave that in doubt.
+    Unconfirmed: board #5 remembers floor 4, but the boards in reach leave that in doubt.
+
+    Report 2, at tick 102
+    Floor  Board  State
+    4      #5     in service
+    3      #4     in service
+    2      #3     in service
+    1      #2     in service
+    ?      #7     unassigned: contradictory counts, 1 below and 4 above
+    G      #1     in service
+    Contradictory counts: 6 boards answered for a list of 5 floors. Look for an unlisted landing.
+
+    """
+
+  expect_report(steps, report)
+}
+
 // ---- Skipped floors
 
 test "a replacement beside a bypass learns its floor once that's skipped" with scenarios {
@@ -643,6 +804,26 @@ test "a swap with a board that remembers a skipped floor is noticed" with scenar
   expect_report(steps, report)
 }
 
+test "a skip outlasts bad power, through noise and a break" with scenarios {
+  steps = "floors G 1 2 3 4\nreplace *\nbypass 2\nskip 2\nnoise 40\nflicker 150\ncut below 4\n"
+  report = """
+    Report 1, at tick 264
+    Floor  Board  State
+    4      #10    in service
+                  -- break --
+    3      #9     in service
+    2      -      skipped
+    1      #7     in service
+    G      #6     in service
+    Inspect the cable between floor 3 and floor 4.
+    Working (4): G, 1, 3, 4
+    Faulty (0): none
+
+    """
+
+  expect_report(steps, report, args: "--seed 5 --log")
+}
+
 test "a step that changes no skip still restarts the controller" with scenarios {
   with_tool(() => {
     idle = run_command("", input: "floors G 1 2\nreport\nwait 0")
@@ -650,6 +831,35 @@ test "a step that changes no skip still restarts the controller" with scenarios 
     expect without_headings(restarted.stdout) == without_headings(idle.stdout)
     expect restarted.stdout != idle.stdout  // Its second report takes more ticks.
   })
+}
+
+test "a break and a bypass hold up a replacement until the floor is skipped" with scenarios {
+  steps = "floors G 1 2 3 4\nbypass 1\nreplace 3\ncut above 2\nreport\nskip 1\n"
+  report = """
+    Report 1, at tick 109
+    Floor   Board  State
+    4       #5     in service
+    2 or 3  #6     unassigned: its floor is ambiguous
+    2       ?      unreachable, condition unknown
+    1 or 2  #3     out of service: remembers floor 2
+    G       #1     in service
+    Short count: 4 boards answered for a list of 5 floors.
+    Unconfirmed: board #3 remembers floor 2, but the boards in reach leave that in doubt.
+    Inspect the cable between board #3 and board #6. It may have more than one break, or a dead board.
+
+    Report 2, at tick 186
+    Floor  Board  State
+    4      #5     in service
+    3      #6     in service
+                  -- break --
+    2      #3     in service
+    1      -      skipped
+    G      #1     in service
+    Inspect the cable between floor 2 and floor 3.
+
+    """
+
+  expect_report(steps, report)
 }
 
 // ---- Faults that follow a repair
