@@ -86,7 +86,7 @@ spec fn may_teach(roll: Roll) -> Bool {
   are_all_counted(roll, roll.known_ranks()) and not remembers_a_skip(roll)
 }
 
-spec fn ends_are_listed(roll: Roll, floors: Span) -> Bool {
+spec fn ends_are_not_skipped(roll: Roll, floors: Span) -> Bool {
   floors.low >= 0 and not roll.skips.has(floors.low) and not roll.skips.has(floors.high)
 }
 
@@ -106,7 +106,7 @@ pub fn Roll.counted_span(self, at: Size) -> Span {
   claim never panics
   claim result.is_empty() == (@memories.size > @rank_count())
   claim if not result.is_empty() {
-    ends_are_listed(self, result)
+    ends_are_not_skipped(self, result)
       and rank_of(@skips, result.low) == at
       and rank_of(@skips, result.high) == @rank_count() - (@memories.size - at)
   }
@@ -120,7 +120,7 @@ fn Roll.floors_at(self, ranks: Span) -> Span {
   claim result.is_empty() == ranks.is_empty()
   claim (result.low == result.high) == (ranks.low == ranks.high)
   claim if not ranks.is_empty() {
-    ends_are_listed(self, result)
+    ends_are_not_skipped(self, result)
       and rank_of(@skips, result.low) == ranks.low
       and rank_of(@skips, result.high) == ranks.high
   }
@@ -168,7 +168,7 @@ pub spec fn fits_among(roll: Roll, served: [Size?], at: Int, floor: Int) -> Bool
 // Returns the floors that fit like that. It's only for the report, and no verdict depends on it.
 pub fn Roll.span_among(self, served: [Size?], at: Size) -> Span {
   require at < @memories.size
-  claim result.is_empty() or ends_are_listed(self, result)
+  claim result.is_empty() or ends_are_not_skipped(self, result)
   claim every floor: Int {
     if floor >= 0 and not @skips.has(floor) {
       result.has(floor) == fits_among(self, served, at, floor)
@@ -314,7 +314,7 @@ pub fn Roll.decide(self, at: Size) -> Verdict {
   // No board serves a skipped floor, and no span ends at one.
   claim if result is :serves(floor) { floor < @floor_count and not @skips.has(floor) }
   claim if result is :ambiguous(span) | :disputed(span) {
-    span.is_empty() or ends_are_listed(self, span)
+    span.is_empty() or ends_are_not_skipped(self, span)
   }
 
   // A new board takes a floor only if it's the one possibility, and nobody else remembers it.

@@ -32,20 +32,6 @@ proof fn layout_has_room(roll: Roll, actual: [Int]) {
   skips.ranks_rise(roll.skips)
 }
 
-// However many landings are bypassed or out of reach, if the boards that remember a floor are on
-// it, then no board serves a floor that it isn't on.
-pub proof fn never_the_wrong_floor(roll: Roll, actual: [Int], at: Size) {
-  require at < roll.memories.size, is_layout(roll, actual)
-  require every other, memory in roll.memories {
-    if memory is some(floor) { floor == actual[other] }
-  }
-
-  claim if roll.decide(at) is :serves(floor) { floor == actual[at] }
-
-  layout_has_room(roll, actual)
-  skips.ranks_rise(roll.skips)
-}
-
 // Whether every floor that isn't skipped has one of the boards on it.
 spec fn only_skipped_are_missing(roll: Roll, actual: [Int]) -> Bool {
   every floor in 0..roll.floor_count { roll.skips.has(floor) or actual.has(floor) }
@@ -91,7 +77,7 @@ pub proof fn no_floor_is_served_twice(roll: Roll, lower: Size, upper: Size) {
 }
 
 // With too many boards, any two in service have a board between them for each floor between theirs.
-pub proof fn a_long_count_skips_no_floor(roll: Roll, lower: Size, upper: Size) {
+pub proof fn a_long_count_leaves_no_floor_bare(roll: Roll, lower: Size, upper: Size) {
   require lower < upper < roll.memories.size, roll.memories.size > roll.rank_count()
   claim if roll.decide(lower) is :serves(low) and roll.decide(upper) is :serves(high) {
     rank_of(roll.skips, high) - rank_of(roll.skips, low) <= upper - lower
@@ -230,8 +216,8 @@ pub spec fn known_are_at_home(roll: Roll, actual: [Int]) -> Bool {
   }
 }
 
-// No verdict rules out the floor that a board is really on, unless a known neighbor is in the wrong
-// place while a landing is missing.
+// No board serves a wrong floor, and no verdict rules out its true one, unless a known neighbor is
+// in the wrong place while a landing is missing.
 pub proof fn the_true_floor_is_never_ruled_out(roll: Roll, actual: [Int], at: Size) {
   require at < roll.memories.size, is_layout(roll, actual)
   require known_are_at_home(roll, actual) or roll.memories.size == roll.rank_count()
@@ -277,8 +263,8 @@ proof fn same_blanks(memories: [Size?], homes: [Size?], end: Int) {
 }
 
 // However the remembering boards in a count have been swapped about, one that's moved is never a
-// known neighbor. So the lemma above applies to a short count, and with too many boards it doesn't
-// serve.
+// known neighbor. So `the_true_floor_is_never_ruled_out` applies to a short count, and with too
+// many boards a moved one doesn't serve.
 pub proof fn a_shuffle_misleads_no_board(roll: Roll, homes: [Size?], at: Size, floor: Size) {
   require at < roll.memories.size, roll.memories[at] == floor
   require memories_rise(homes), is_shuffle(roll.memories, homes)
