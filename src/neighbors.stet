@@ -129,7 +129,7 @@ spec fn none_in_order(roll: Roll, low: Int, high: Int) -> Bool {
 spec fn needs_bypass_below(roll: Roll, at: Int, rank: Int) -> Bool {
   (rank > at or not none_in_order(roll, 0, at)) and every other, memory in roll.memories {
     if other < at and memory is some(behind) and is_unmoved(roll, other, behind) {
-      if none_in_order(roll, other + 1, at) { rank - roll.skips.rank(behind) > at - other }
+      if none_in_order(roll, other + 1, at) { rank - rank_of(roll.skips, behind) > at - other }
     }
   }
 }
@@ -139,7 +139,7 @@ spec fn needs_bypass_above(roll: Roll, at: Int, rank: Int) -> Bool {
       or not none_in_order(roll, at + 1, roll.memories.size))
     and every other, memory in roll.memories {
       if other > at and memory is some(behind) and is_unmoved(roll, other, behind) {
-        if none_in_order(roll, at + 1, other) { roll.skips.rank(behind) - rank > other - at }
+        if none_in_order(roll, at + 1, other) { rank_of(roll.skips, behind) - rank > other - at }
       }
     }
 }
@@ -149,7 +149,7 @@ spec fn needs_bypass_above(roll: Roll, at: Int, rank: Int) -> Bool {
 // it account for. A bypass just behind it looks the same.
 spec fn is_suspect(roll: Roll, at: Int, floor: Size) -> Bool {
   gap = roll.gap else return false
-  rank = roll.skips.rank(floor)
+  rank = rank_of(roll.skips, floor)
   roll.memories.size < roll.rank_count()
     and if at < gap {
       are_new(roll.memories, at + 1, gap) and needs_bypass_below(roll, at, rank)
@@ -233,13 +233,13 @@ pub spec fn is_known(roll: Roll, at: Int, floor: Size) -> Bool {
 
 // Whether the count is full, and the board on this floor remembers the one at `at`.
 spec fn is_exchanged(roll: Roll, at: Int, floor: Size) -> Bool {
-  rank = roll.skips.rank(floor)
+  rank = rank_of(roll.skips, floor)
   roll.memories.size == roll.rank_count()
     and rank != at
     and 0 <= rank < roll.memories.size
     and roll.memories[rank] is some(other)
     and not roll.skips.has(other)
-    and roll.skips.rank(other) == at
+    and rank_of(roll.skips, other) == at
 }
 
 proof fn sorts_to_one_floor(memories: [Size?], at: Int, first: Int, second: Int) {
@@ -280,7 +280,7 @@ fn Roll.known_floors(self) -> List<Size?> {
   known
 }
 
-fn Roll.known_ranks(self) -> List<Size?> {
+fn Roll.known_ranks(self) -> List<Rank?> {
   claim result.size == @memories.size
   claim every at, memory in @memories {
     if memory is some(floor) and is_known(self, at, floor) {

@@ -1,9 +1,10 @@
 // The rule by which a board works out its floor. Floors are positions in the building's floor list,
 // from 0 at the bottom. A board is judged as if the list didn't have the skipped floors, so the
-// rule counts in ranks, which leave those out. Memories and verdicts hold floors.
+// rule counts in ranks, which leave those out. Memories, verdicts and a `Span` hold floors, while
+// a `Rank` and `Ranks` are only for working them out.
 part neighbors, placement_lemmas
 
-import ./skips { Skips, rank_of }
+import ./skips { Rank, Skips, rank_of }
 
 // The boards that answered one count, from the bottom up, with the floor that each remembers. A
 // landing that's bypassed or out of reach isn't in it, so there may be fewer boards than floors.
@@ -18,13 +19,19 @@ pub data Roll {
 // Returns how many floors aren't skipped, which is how many boards a full count has.
 pub fn Roll.rank_count(self) -> Size { @skips.rank(@floor_count) }
 
-// The floors or ranks from low to high. There are none if low is above high. A board's span never
-// ends at a skipped floor, and the board can't be on one that's inside it.
+// The floors from low to high. There are none if low is above high. A board's span never ends at a
+// skipped floor, and the board can't be on one that's inside it.
 pub data Span { low: Int, high: Int }
 
 pub fn Span.has(self, floor: Int) -> Bool { @low <= floor <= @high }
 pub fn Span.is_empty(self) -> Bool { @low > @high }
 pub fn Span.is_only(self, floor: Int) -> Bool { @low == floor and @high == floor }
+
+// The ranks from low to high. There are none if low is above high.
+type Ranks { low: Int, high: Int }
+
+fn Ranks.has(self, rank: Int) -> Bool { @low <= rank <= @high }
+fn Ranks.is_empty(self) -> Bool { @low > @high }
 
 pub type Verdict =
   | serves(Size)
@@ -35,7 +42,7 @@ pub type Verdict =
 
 // Whether the board at `at` could be on the floor with this rank. `known` has the ranks of the
 // known neighbors, and no floor is possible while they contradict each other.
-spec fn is_possible(roll: Roll, known: [Size?], at: Int, rank: Int) -> Bool {
+spec fn is_possible(roll: Roll, known: [Rank?], at: Int, rank: Int) -> Bool {
   has_room(roll, known, at, rank) and are_in_agreement(roll, known)
 }
 
@@ -45,19 +52,20 @@ spec fn is_counted(roll: Roll, at: Int, rank: Int) -> Bool {
 }
 
 // So do the ones between it and any board whose floor is known.
-spec fn has_room(roll: Roll, known: [Size?], at: Int, rank: Int) -> Bool {
-  is_counted(roll, at, rank)
-    and every other in 0..known.size { leaves_room(known[other], at - other, rank) }
+spec fn has_room(roll: Roll, known: [Rank?], at: Int, rank: Int) -> Bool {
+  is_counted(roll, at, rank) and every other in 0..known.size {
+    if known[other] is some(from) { leaves_room(from, at - other, rank) }
+  }
 }
 
-spec fn leaves_room(neighbor: Size?, boards_up: Int, rank: Int) -> Bool {
-  some(from) = neighbor else return true
+// `from` is the rank of the other board, and this one is `boards_up` places above it.
+spec fn leaves_room(from: Int, boards_up: Int, rank: Int) -> Bool {
   (boards_up < 0 or rank - from >= boards_up) and (boards_up > 0 or rank - from <= boards_up)
 }
 
 // Whether the known neighbors leave room for each other. One whose floor the counts rule out casts
 // no doubt on the rest, though it holds back every new board.
-spec fn are_in_agreement(roll: Roll, known: [Size?]) -> Bool {
+spec fn are_in_agreement(roll: Roll, known: [Rank?]) -> Bool {
   every upper in 0..known.size {
     every lower in 0..upper {
       if known[lower] is some(low) and known[upper] is some(high) {
@@ -70,7 +78,7 @@ spec fn are_in_agreement(roll: Roll, known: [Size?]) -> Bool {
 }
 
 // Whether the counts allow every known neighbor the floor that it remembers.
-spec fn are_all_counted(roll: Roll, known: [Size?]) -> Bool {
+spec fn are_all_counted(roll: Roll, known: [Rank?]) -> Bool {
   every at, neighbor in known {
     if neighbor is some(rank) { is_counted(roll, at, rank) }
   }
@@ -96,8 +104,8 @@ spec fn has_rank(roll: Roll, floors: Span, rank: Int) -> Bool {
 }
 
 // Returns the ranks that leave room for the boards counted below and above the one at `at`.
-fn Roll.counted_ranks(self, at: Size) -> Span {
-  Span { low: at, high: @rank_count() - (@memories.size - at) }
+fn Roll.counted_ranks(self, at: Size) -> Ranks {
+  Ranks { low: at, high: @rank_count() - (@memories.size - at) }
 }
 
 // Returns the floors that have those ranks.
@@ -114,7 +122,7 @@ pub fn Roll.counted_span(self, at: Size) -> Span {
   @floors_at(@counted_ranks(at))
 }
 
-fn Roll.floors_at(self, ranks: Span) -> Span {
+fn Roll.floors_at(self, ranks: Ranks) -> Span {
   require ranks.is_empty() or (0 <= ranks.low and ranks.high < @rank_count())
   claim never panics
   claim result.is_empty() == ranks.is_empty()
@@ -125,12 +133,13 @@ fn Roll.floors_at(self, ranks: Span) -> Span {
       and rank_of(@skips, result.high) == ranks.high
   }
 
-  if ranks.is_empty() { return ranks }
+  // An empty span's ends aren't floors, and only their order matters.
+  if ranks.is_empty() { return Span { low: ranks.low, high: ranks.high } }
   Span { low: @skips.floor_at(Size(ranks.low)), high: @skips.floor_at(Size(ranks.high)) }
 }
 
-// Narrows the counted span, to leave room for the boards between this one and each known neighbor.
-fn Roll.possible_ranks(self, known: [Size?], at: Size) -> Span {
+// Narrows the counted ranks, to leave room for the boards between this one and each known neighbor.
+fn Roll.possible_ranks(self, known: [Rank?], at: Size) -> Ranks {
   claim every rank: Int {
     (result.low <= rank <= result.high) == has_room(self, known, at, rank)
   }
@@ -140,28 +149,27 @@ fn Roll.possible_ranks(self, known: [Size?], at: Size) -> Span {
     if other == at and neighbor is some(rank) { result.high <= rank <= result.low }
   }
 
-  var span = @counted_ranks(at)
+  var ranks = @counted_ranks(at)
   for other, neighbor in known {
-    // The span has just the ranks that the neighbors so far leave possible.
+    // These are just the ones that the neighbors so far leave possible.
     invariant every rank: Int {
-      (span.low <= rank <= span.high) == has_room(self, known[..other], at, rank)
+      (ranks.low <= rank <= ranks.high) == has_room(self, known[..other], at, rank)
     }
 
     some(rank) = neighbor else continue
-    if other <= at { span.low = max(span.low, rank + (at - other)) }
-    if other >= at { span.high = min(span.high, rank - (other - at)) }
+    if other <= at { ranks.low = max(ranks.low, rank + (at - other)) }
+    if other >= at { ranks.high = min(ranks.high, rank - (other - at)) }
   }
 
-  span
+  ranks
 }
 
 // Whether the board at `at` could be on this floor, with a floor for each board between it and one
 // that's in service. `served` has the floor that each board serves.
 pub spec fn fits_among(roll: Roll, served: [Size?], at: Int, floor: Int) -> Bool {
-  is_counted(roll, at, rank_of(roll.skips, floor)) and every other, service in served {
-    if service is some(own) {
-      leaves_room(roll.skips.rank(own), at - other, rank_of(roll.skips, floor))
-    }
+  rank = rank_of(roll.skips, floor)
+  is_counted(roll, at, rank) and every other, service in served {
+    if service is some(own) { leaves_room(rank_of(roll.skips, own), at - other, rank) }
   }
 }
 
@@ -181,7 +189,7 @@ pub fn Roll.span_among(self, served: [Size?], at: Size) -> Span {
 }
 
 // Going up the shaft, the number of landings that are missing below each board can only grow.
-fn Roll.neighbors_agree(self, known: [Size?]) -> Bool {
+fn Roll.neighbors_agree(self, known: [Rank?]) -> Bool {
   claim result == are_in_agreement(self, known)
 
   var missing = 0
@@ -205,7 +213,7 @@ fn Roll.neighbors_agree(self, known: [Size?]) -> Bool {
   true
 }
 
-fn Roll.counts_allow_all(self, known: [Size?]) -> Bool {
+fn Roll.counts_allow_all(self, known: [Rank?]) -> Bool {
   claim result == are_all_counted(self, known)
 
   for at, neighbor in known {
@@ -221,7 +229,7 @@ fn Roll.has_skipped_memory(self) -> Bool {
   @memories.any(memory => memory is some(floor) and @skips.has(floor))
 }
 
-fn Roll.decide_new(self, known: [Size?], at: Size) -> Verdict {
+fn Roll.decide_new(self, known: [Rank?], at: Size) -> Verdict {
   if @memories.size > @rank_count() { return :counts_conflict }
 
   // It may be the count that's wrong and not the neighbor, and a learned floor is kept for good.
@@ -238,21 +246,32 @@ fn Roll.decide_new(self, known: [Size?], at: Size) -> Verdict {
   if @memories.has(floor) { :neighbors_conflict } else { :serves(floor) }
 }
 
-// With too many boards, returns whether the one at `at` leaves a board for every rank below this
-// one, and for every rank above it.
-fn Roll.leaves_enough(self, at: Size, rank: Size) -> Bool {
+// With too many boards, whether the one at `at` leaves a board for every rank below this one, and
+// for every rank above it.
+spec fn has_enough_boards(roll: Roll, at: Int, rank: Int) -> Bool {
+  rank <= at and roll.rank_count() - rank <= roll.memories.size - at
+}
+
+fn Roll.leaves_enough(self, at: Size, rank: Rank) -> Bool {
+  claim result == has_enough_boards(self, at, rank)
+
   rank <= at and @rank_count() - rank <= @memories.size - at
 }
 
-// With too many boards, returns whether unlisted landings alone could explain why the one at `at`
-// has this rank. If two known boards have too few between them, either may have been moved.
-fn Roll.fits_long_count(self, known: [Size?], at: Size, rank: Size) -> Bool {
-  claim result
-    == (rank < @rank_count() and @leaves_enough(at, rank) and every other, neighbor in known {
-      if neighbor is some(other_rank) and @leaves_enough(other, other_rank) {
+// With too many boards, whether unlisted landings alone could explain why the one at `at` has this
+// rank. If two known boards have too few between them, either may have been moved.
+spec fn unlisted_could_explain(roll: Roll, known: [Rank?], at: Int, rank: Int) -> Bool {
+  rank < roll.rank_count()
+    and has_enough_boards(roll, at, rank)
+    and every other, neighbor in known {
+      if neighbor is some(other_rank) and has_enough_boards(roll, other, other_rank) {
         (rank - other_rank).abs() <= (at - other).abs()
       }
-    })
+    }
+}
+
+fn Roll.fits_long_count(self, known: [Rank?], at: Size, rank: Rank) -> Bool {
+  claim result == unlisted_could_explain(self, known, at, rank)
 
   if rank >= @rank_count() or not @leaves_enough(at, rank) { return false }
   for other, neighbor in known {
@@ -264,16 +283,18 @@ fn Roll.fits_long_count(self, known: [Size?], at: Size, rank: Size) -> Bool {
   true
 }
 
-// With no more boards than floors, returns whether missing landings alone could explain why the one
-// at `at` has this rank. If two known boards have too many between them, either may have been
-// moved.
-fn Roll.fits_short_count(self, known: [Size?], at: Size, rank: Size) -> Bool {
-  claim result
-    == (is_counted(self, at, rank) and every other, neighbor in known {
-      if neighbor is some(other_rank) and is_counted(self, other, other_rank) {
-        leaves_room(neighbor, at - other, rank)
-      }
-    })
+// With no more boards than floors, whether missing landings alone could explain why the one at `at`
+// has this rank. If two known boards have too many between them, either may have been moved.
+spec fn missing_could_explain(roll: Roll, known: [Rank?], at: Int, rank: Int) -> Bool {
+  is_counted(roll, at, rank) and every other, neighbor in known {
+    if neighbor is some(other_rank) and is_counted(roll, other, other_rank) {
+      leaves_room(other_rank, at - other, rank)
+    }
+  }
+}
+
+fn Roll.fits_short_count(self, known: [Rank?], at: Size, rank: Rank) -> Bool {
+  claim result == missing_could_explain(self, known, at, rank)
 
   if not @counted_ranks(at).has(rank) { return false }
   for other, neighbor in known {
@@ -286,7 +307,7 @@ fn Roll.fits_short_count(self, known: [Size?], at: Size, rank: Size) -> Bool {
   true
 }
 
-fn Roll.decide_remembering(self, known: [Size?], at: Size, floor: Size) -> Verdict {
+fn Roll.decide_remembering(self, known: [Rank?], at: Size, floor: Size) -> Verdict {
   rank = @skips.rank(floor)
   counted = @counted_ranks(at)
   possible = @possible_ranks(known, at)
@@ -377,7 +398,8 @@ pub fn Roll.decide(self, at: Size) -> Verdict {
 
   claim if @memories.size > @rank_count() and @memories[at] is some(floor) {
     (result is :serves(_))
-      == (is_known(self, at, floor) and @fits_long_count(@known_ranks(), at, @skips.rank(floor)))
+      == (is_known(self, at, floor)
+        and unlisted_could_explain(self, @known_ranks(), at, rank_of(@skips, floor)))
   }
 
   // One that isn't a known neighbor is placed by the counts and by those that are.
@@ -395,7 +417,7 @@ pub fn Roll.decide(self, at: Size) -> Verdict {
 
   // A known neighbor serves its floor whenever the counts and the others allow it.
   claim if @memories[at] is some(floor) and is_known(self, at, floor) {
-    if @fits_short_count(@known_ranks(), at, @skips.rank(floor)) {
+    if missing_could_explain(self, @known_ranks(), at, rank_of(@skips, floor)) {
       result == :serves(floor)
     } else {
       result is :serves(_) or result == :disputed(@counted_span(at))

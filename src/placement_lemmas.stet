@@ -111,7 +111,7 @@ proof fn grounds_for_serving(roll: Roll, at: Size, floor: Size) {
   require at < roll.memories.size < roll.rank_count(), roll.decide(at) == :serves(floor)
   claim if roll.known_ranks()[at] is some(remembered) {
     remembered == rank_of(roll.skips, floor)
-      and roll.fits_short_count(roll.known_ranks(), at, remembered)
+      and missing_could_explain(roll, roll.known_ranks(), at, remembered)
   } else {
     every other: Int {
       is_possible(roll, roll.known_ranks(), at, other) == (other == rank_of(roll.skips, floor))

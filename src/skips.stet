@@ -1,6 +1,9 @@
 // The floors that the controller has been told to skip. A floor is a position in the whole floor
 // list, and its rank is its position once the skipped floors are taken out.
 
+// Marks a number that's a rank and not a floor.
+pub type Rank = Size
+
 // The lowest comes first.
 pub data Skips { floors: List<Size> = [] } where are_ascending(floors)
 
@@ -18,7 +21,8 @@ pub fn Skips.of(floors: [Size]) -> Skips {
 pub fn Skips.is_empty(self) -> Bool { @floors.is_empty() }
 pub fn Skips.has(self, floor: Int) -> Bool { @floors.any(skipped => skipped == floor) }
 
-// How many of the floors below this one aren't skipped.
+// A floor's rank, which is how many floors below it aren't skipped. Claims always use this
+// definition, and code uses `Skips.rank`, which is proved to agree with it.
 pub spec fn rank_of(skips: Skips, floor: Int) -> Int {
   opaque
 
@@ -28,7 +32,7 @@ pub spec fn rank_of(skips: Skips, floor: Int) -> Int {
   rank_of(skips, floor - 1) + if skips.has(floor - 1) { 0 } else { 1 }
 }
 
-pub fn Skips.rank(self, floor: Size) -> Size {
+pub fn Skips.rank(self, floor: Size) -> Rank {
   claim never panics
   claim result == rank_of(self, floor)
 
@@ -38,7 +42,7 @@ pub fn Skips.rank(self, floor: Size) -> Size {
 }
 
 // Returns the floor that has this rank and isn't skipped.
-pub fn Skips.floor_at(self, rank: Size) -> Int {
+pub fn Skips.floor_at(self, rank: Rank) -> Int {
   claim never panics
   claim result >= 0 and not @has(result) and rank_of(self, result) == rank
 
