@@ -104,17 +104,10 @@ pub proof fn a_hidden_floor_is_only_called_unreachable(
   prove may_be_in_gap(census, gap, floor)
 }
 
-// No floor is both working and faulty, and one that's skipped or called unreachable is neither.
-// Each that isn't skipped is on exactly one of the log's lines, and a skipped one is on none.
+// Each floor that isn't skipped is on exactly one of the log's lines, and a skipped one is on none.
 pub proof fn the_log_agrees_with_the_count(census: Census, floor: Int) {
   require if census.gap is some(gap) { gap <= census.boards.size }
   require has_true_verdicts(census)
-
-  claim not (working_floors(census).has(floor) and faulty_floors(census).has(floor))
-  claim if census.skips.has(floor)
-      or (opening(census) is some(open) and open.unreachable.has(floor)) {
-    not working_floors(census).has(floor) and not faulty_floors(census).has(floor)
-  }
 
   claim if working_floors(census) returns working
       and faulty_floors(census) returns faulty

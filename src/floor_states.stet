@@ -1,6 +1,31 @@
 // Sorts the floors by their state, for the table's rows with no board and for the site log.
 part of diagnosis
 
+// What the skips and the opening say of a floor, before any board is looked at.
+type Reach =
+  | in_reach
+  | unreachable
+  | skipped
+  | skipped_and_unreachable  // It may hold a dead board, but the log leaves it out.
+
+fn reach_of(floor: Int, skips: Skips, open: Opening?) -> Reach {
+  is_unreachable = open is some(inside) and inside.unreachable.has(floor)
+  match (skips.has(floor), is_unreachable) {
+    (false, false) => :in_reach
+    (false, true) => :unreachable
+    (true, false) => :skipped
+    (true, true) => :skipped_and_unreachable
+  }
+}
+
+// Returns the floors that have this reach, from the bottom up.
+fn floors_that_are(reach: Reach, census: Census) -> List<Int> {
+  open = opening(census)
+  List
+    .filled_by(census.floor_count, floor => floor)
+    .filter(floor => reach_of(floor, census.skips, open) == reach)
+}
+
 // Returns the floors that no board in the count can be on, apart from those that are skipped or out
 // of reach.
 pub fn bypassed_floors(census: Census) -> List<Int> {
@@ -22,11 +47,8 @@ pub fn bypassed_floors(census: Census) -> List<Int> {
       }
   }
 
-  var spans = List.filled_by(census.boards.size, at => whereabouts(census, at))
-  if opening(census) is some(open) { spans.push(open.unreachable) }
-  List
-    .filled_by(census.floor_count, floor => floor)
-    .filter(floor => not census.skips.has(floor))
+  spans = List.filled_by(census.boards.size, at => whereabouts(census, at))
+  floors_that_are(:in_reach, census)
     .filter(floor => spans.all(span => span is some(floors) and not floors.has(floor)))
 }
 
@@ -38,8 +60,8 @@ pub fn skipped_floors(census: Census) -> List<Size> {
         and if opening(census) is some(open) { not open.unreachable.has(floor) })
   }
 
-  open = opening(census) else return census.skips.floors
-  census.skips.floors.filter(floor => not open.unreachable.has(floor))
+  open = opening(census)
+  census.skips.floors.filter(floor => reach_of(floor, census.skips, open) is :skipped)
 }
 
 // Whether a board in the count is in service on this floor.
@@ -63,7 +85,8 @@ pub fn working_floors(census: Census) -> List<Int> {
     result.has(floor) == (0 <= floor < census.floor_count and is_in_service(census, floor))
   }
 
-  List.filled_by(census.floor_count, floor => floor).filter(floor => is_served(census, floor))
+  served = served_floors(census)
+  List.filled_by(census.floor_count, floor => floor).filter(floor => served.has(Size(floor)))
 }
 
 // Returns the floors that aren't in service, from the bottom up, apart from those that are skipped
@@ -78,11 +101,8 @@ pub fn faulty_floors(census: Census) -> List<Int> {
         and if opening(census) is some(open) { not open.unreachable.has(floor) })
   }
 
-  unreachable = opening(census)?.unreachable
-  List
-    .filled_by(census.floor_count, floor => floor)
-    .filter(floor => not is_served(census, floor) and not census.skips.has(floor))
-    .filter(floor => not (unreachable is some(span) and span.has(floor)))
+  served = served_floors(census)
+  floors_that_are(:in_reach, census).filter(floor => not served.has(Size(floor)))
 }
 
 // Returns the floors that are out of reach, from the bottom up, apart from those that are skipped.
@@ -95,12 +115,5 @@ pub fn unreachable_floors(census: Census) -> List<Int> {
         and not census.skips.has(floor))
   }
 
-  open = opening(census) else return []
-  List
-    .filled_by(census.floor_count, floor => floor)
-    .filter(floor => open.unreachable.has(floor) and not census.skips.has(floor))
-}
-
-fn is_served(census: Census, floor: Int) -> Bool {
-  census.boards.any(board => board.landing.status is :decided(:serves(served)) and served == floor)
+  floors_that_are(:unreachable, census)
 }
