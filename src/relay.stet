@@ -8,11 +8,9 @@
 // the list of nodes that it sees, and a list is only believed once everyone in it has signed it.
 // Each of them has then seen all the others, which shows that they were all plugged in at one
 // moment. On a closed loop, news of each has also crossed every cable while it was plugged in.
-//
-// An opening is only known by its silence, which noise can prolong after a repair. So a node signs
-// an open loop's list only once it has seen it for `patience` ticks, and the signature covers the
-// spell that each cable is in. If all sign, there was one stretch of that length in which they were
-// all plugged in, none heard a new neighbor, and both sides of the opening were silent.
+// An open loop takes a wait as well, which is in open_loop.stet.
+part open_loop
+
 import bytes
 import crc
 import ./frame { Entry, Identity, Landing, Role }
@@ -55,31 +53,6 @@ type Link {
   frame: List<u8> = [],
   silent_ticks: Size = 0,
   spells: Spells = Spells {},
-}
-
-// Numbers the spells on one cable. Each break and each new neighbor begins one, with a higher
-// number. The last neighbor's spell resumes if it's heard again, so that a burst of noise doesn't
-// make the whole loop sign afresh.
-type Spells {
-  count: Size = 0,
-  current: Size = 0,
-  neighbor: Identity? = none,
-  neighbor_spell: Size = 0,
-}
-
-fn Spells.begin(edit self) {
-  @count += 1
-  @current = @count
-}
-
-fn Spells.hear(edit self, neighbor: Identity?) {
-  if neighbor != @neighbor {
-    @begin()
-    @neighbor = neighbor
-    @neighbor_spell = @current
-  }
-
-  @current = @neighbor_spell
 }
 
 spec fn leaves_out(trail: [Entry], serial: Size) -> Bool {
@@ -126,26 +99,6 @@ fn Link.pass_on(edit self, own: Entry) -> List<u8> {
   encoded = frame.encode(@trail)
   _ = @trail.pop()
   encoded
-}
-
-// Times how long a node has seen an open loop's list, which it knows by its digest.
-type Watch {
-  digest: u64? = none,
-  ticks: Size = 0,
-  passed: u64? = none,  // the last one that it saw for long enough
-}
-
-// Returns whether the list has just been seen for long enough.
-fn Watch.tick(edit self) -> Bool {
-  if @digest is none { return false }
-  @ticks += 1
-  if @ticks < patience { return false }
-  @passed = @digest
-  true
-}
-
-fn Watch.see(edit self, digest: u64?) {
-  if digest != @digest { self = Watch { digest, passed: @passed } }
 }
 
 pub type Relay {
@@ -200,23 +153,23 @@ pub fn Relay.announce(edit self, role: Role) {
   @refresh()
 }
 
+// Works out afresh what this node signs, believes and sends.
 fn Relay.refresh(edit self) {
   claim @own.identity == old @own.identity and @own.role == old @own.role
   claim is_true_to(@outlook, @own.identity, @own.role)
 
-  @own.spells = @below.spells.current + @above.spells.current
+  @own.spells = @below.spells.sum_with(@above.spells)
   chain = @chain()
-  digest = chain.map(seen => seen.digest())
-  has_to_wait = chain is some(seen) and seen.is_open_count() and digest != @watch.passed
-  @watch.see(if has_to_wait { digest } else { none })
-
-  signature = if has_to_wait { none } else { digest }
-  @own.signature = signature
-  is_signed = signature is not none
-    and @below.trail.all(entry => entry.signature == signature)
-    and @above.trail.all(entry => entry.signature == signature)
-  @outlook = if chain is some(seen) and is_signed { seen.outlook() } else { :unsure }
+  @own.signature = @watch.sign(chain)
+  @outlook = if chain is some(seen) and @have_all_signed() { seen.outlook() } else { :unsure }
   @sending = Frames { below: @above.pass_on(@own), above: @below.pass_on(@own) }
+}
+
+// Returns whether this node has signed a list, and every node that it hears of has signed the same.
+fn Relay.have_all_signed(self) -> Bool {
+  @own.signature is not none
+    and @below.trail.all(entry => entry.signature == @own.signature)
+    and @above.trail.all(entry => entry.signature == @own.signature)
 }
 
 // The nodes that one node sees, in upward order, starting at the controller if it's among them. If
@@ -253,9 +206,6 @@ fn have_a_node_in_common(lower: [Entry], upper: [Entry]) -> Bool {
   serials = Set.of(lower.map(entry => entry.identity.serial))
   upper.any(entry => serials.has(entry.identity.serial))
 }
-
-// Boards that are cut off from the controller learn nothing, so they needn't wait to agree on that.
-fn Chain.is_open_count(self) -> Bool { @gap is not none and @nodes[0].role is not :board(_) }
 
 // This leaves out what the boards remember, so that one's learning doesn't restart the count.
 fn Chain.digest(self) -> u64 {
