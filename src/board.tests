@@ -1,8 +1,9 @@
 import ./relay { patience }
+import ./skips { Skips }
 
 // Wires the board to a controller by both of its cables.
 fn count_alone(edit board: Board, floor_count: Size) {
-  var controller = Relay.new(Identity { serial: 0, boot: 0 }, :controller(floor_count))
+  var controller = Relay.new(Identity { serial: 0, boot: 0 }, :controller(floor_count, Skips {}))
   for _ in 0..6 {
     from_board = board.relay.sending
     _ = board.tick(Frames { below: controller.sending.above, above: controller.sending.below })

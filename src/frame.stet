@@ -16,11 +16,32 @@ pub type Status =
 
 pub data Landing { memory: Size?, status: Status }
 
-// A controller only mentions skips if it has some, so other shafts' frames don't carry them.
-pub type Role =
+pub type Role = controller(floor_count: Size, skips: Skips) | board(Landing)
+
+// How a role is written on the cable. A controller only mentions skips if it has some, so other
+// shafts' frames don't carry them.
+type WrittenRole =
   | controller(floor_count: Size)
   | board(Landing)
   | skipping_controller(floor_count: Size, skips: Skips)
+
+Role is StandIn {
+  fn stand_in(self) -> WrittenRole {
+    match self {
+      :controller(floor_count, skips) if skips.is_empty() => :controller(floor_count)
+      :controller(floor_count, skips) => :skipping_controller(floor_count, skips)
+      :board(landing) => :board(landing)
+    }
+  }
+
+  fn from_stand_in(take written: WrittenRole) -> Role? {
+    match take written {
+      :controller(floor_count) => :controller(floor_count, Skips {})
+      :skipping_controller(floor_count, skips) => :controller(floor_count, skips)
+      :board(landing) => :board(landing)
+    }
+  }
+}
 
 // What one node says of itself. `signature` is a digest of the nodes that it sees, once it's sure
 // enough of them. `spells` tells this time that it has its neighbors or breaks from an earlier one.

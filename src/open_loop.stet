@@ -65,4 +65,4 @@ fn Watch.tick(edit self) -> Bool {
 }
 
 // Boards that are cut off from the controller learn nothing, so they needn't wait to agree on that.
-fn Chain.is_open_count(self) -> Bool { @gap is not none and @nodes[0].role is not :board(_) }
+fn Chain.is_open_count(self) -> Bool { @gap is not none and @nodes[0].role is :controller(_, _) }

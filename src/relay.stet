@@ -167,9 +167,9 @@ fn Relay.refresh(edit self) {
 
 // Returns whether this node has signed a list, and every node that it hears of has signed the same.
 fn Relay.have_all_signed(self) -> Bool {
-  @own.signature is not none
-    and @below.trail.all(entry => entry.signature == @own.signature)
-    and @above.trail.all(entry => entry.signature == @own.signature)
+  signature = @own.signature else return false
+  @below.trail.all(entry => entry.signature == signature)
+    and @above.trail.all(entry => entry.signature == signature)
 }
 
 // The nodes that one node sees, in upward order, starting at the controller if it's among them. If
@@ -194,7 +194,7 @@ fn Relay.chain(self) -> Chain? {
 
   var nodes = lower + [@own]
   if not is_closed { nodes.append(upper.reversed()) }
-  if nodes.find_where(entry => entry.role is not :board(_)) is some(start) {
+  if nodes.find_where(entry => entry.role is :controller(_, _)) is some(start) {
     nodes.rotate_left(start)
     return Chain { gap: if is_closed { none } else { nodes.size - start }, nodes }
   }
@@ -221,21 +221,12 @@ fn Chain.outlook(self) -> Outlook {
     }
   }
 
-  // The count has just the skips that its own controller sent.
+  // The count has just the floors and the skips that its own controller sent.
   claim if result is :agreed(census) {
-    if @nodes[0].role is :skipping_controller(_, sent) {
-      census.skips == sent
-    } else {
-      census.skips.is_empty()
-    }
+    @nodes[0].role == :controller(census.floor_count, census.skips)
   }
 
-  (floor_count, skips) = match @nodes[0].role {
-    :controller(count) => (count, Skips {})
-    :skipping_controller(count, skipped) => (count, skipped)
-    :board(_) => return :cut_off
-  }
-
+  :controller(floor_count, skips) = @nodes[0].role else return :cut_off
   boards = @nodes[1..].map(entry => {
     :board(landing) = entry.role else panic("a loop has only one controller")
     Member { identity: entry.identity, landing }

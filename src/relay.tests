@@ -1,6 +1,6 @@
 fn new_node(serial: Size) -> Relay {
   role: Role = if serial == 0 {
-    :controller(3)
+    :controller(3, Skips {})
   } else {
     :board(Landing { memory: none, status: :counting })
   }

@@ -2,7 +2,7 @@
 // them. Only this module knows where the boards really are. They learn nothing except by frames.
 import random
 import ./board { Board }
-import ./frame { Identity, Role }
+import ./frame { Identity }
 import ./relay { Census, Frames, Relay, patience }
 import ./skips { Skips }
 
@@ -16,7 +16,6 @@ type Socket = bypassed | live(Board) | dead
 pub type Shaft {
   floor_count: Size,
   skips: Skips = Skips {},  // The controller keeps these in flash, with its floor list.
-  controller_identity: Identity,
   controller: Relay,
   sockets: List<Socket>,
   is_cut: List<Bool>,
@@ -30,11 +29,9 @@ pub type NoLiveBoard { pub place: Size }
 
 // Starts with a board on each floor that remembers it. Their serial numbers go up from 1.
 pub fn Shaft.new(floor_count: Size, seed: Int) -> Shaft {
-  controller_identity = Identity { serial: 0, boot: 0 }
   Shaft {
     floor_count,
-    controller_identity,
-    controller: Relay.new(controller_identity, :controller(floor_count)),
+    controller: start_controller(Identity { serial: 0, boot: 0 }, floor_count, Skips {}),
     sockets: List.filled_by(floor_count, floor => Socket.live(Board.new(floor + 1, floor))),
     is_cut: List.filled(floor_count + 1, false),
     next_serial: floor_count + 1,
@@ -89,14 +86,11 @@ pub fn Shaft.set_skips(edit self, take skips: Skips) {
 }
 
 fn Shaft.reboot_controller(edit self) {
-  role: Role = if @skips.is_empty() {
-    :controller(@floor_count)
-  } else {
-    :skipping_controller(@floor_count, @skips)
-  }
+  @controller = start_controller(@controller.own.identity.rebooted(), @floor_count, @skips)
+}
 
-  @controller_identity = @controller_identity.rebooted()
-  @controller = Relay.new(@controller_identity, role)
+fn start_controller(identity: Identity, floor_count: Size, take skips: Skips) -> Relay {
+  Relay.new(identity, :controller(floor_count, skips))
 }
 
 // Returns what comes out at the far end of a cable.
