@@ -187,9 +187,8 @@ fn Relay.chain(self) -> Chain? {
   if @below.state is :listening or @above.state is :listening { return none }
   lower = @below.trail
   upper = @above.trail
-  is_closed = @below.state is :connected
-    and @above.state is :connected
-    and lower.map(entry => entry.identity) == upper.map(entry => entry.identity).reversed()
+  is_closed =
+    @below.state is :connected and @above.state is :connected and are_mirrored(lower, upper)
   if not is_closed and have_a_node_in_common(lower, upper) { return none }
 
   var nodes = lower + [@own]
@@ -200,6 +199,12 @@ fn Relay.chain(self) -> Chain? {
   }
 
   Chain { gap: nodes.size, nodes }
+}
+
+// Returns whether the trails have the same nodes in opposite orders, as they do on a closed loop.
+fn are_mirrored(lower: [Entry], upper: [Entry]) -> Bool {
+  lower.size == upper.size
+    and every at, entry in lower { entry.identity == upper[upper.size - 1 - at].identity }
 }
 
 fn have_a_node_in_common(lower: [Entry], upper: [Entry]) -> Bool {
