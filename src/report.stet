@@ -17,38 +17,51 @@ pub fn text(census: Census, names: [Text]) -> Text {
 // `start` is the lowest floor that the row names, if it names any.
 type Row { start: Int?, cells: List<Text> }
 
+// Returns the table's rows from the bottom up. A floor with no board goes just below the lowest row
+// that starts at a higher floor, or else at the top.
 fn rows(census: Census, names: [Text]) -> List<Row> {
-  var rows = List<Row>(), bypassed = diagnosis.bypassed_floors(census).reversed()
-  for at in 0..=census.boards.size {
-    if census.gap == Size(at) and diagnosis.opening(census) is some(open) {
-      add_bypassed(edit rows, edit bypassed, open.unreachable.low, names)
-      rows.push(opening_row(open, names))
+  boardless = boardless_rows(census, names)
+  var rows = List<Row>(), placed = 0
+  for row in take loop_rows(census, names) {
+    while placed < boardless.size and row.starts_above(boardless[placed]) {
+      rows.push(boardless[placed])
+      placed += 1
     }
 
-    if at == census.boards.size { break }
-    span = diagnosis.whereabouts(census, at)
-    if span is some(floors) { add_bypassed(edit rows, edit bypassed, floors.low, names) }
-    floor_names = one_of(span, census.skips, names)
-    rows.push(Row {
-      start: span?.low,
-      cells: [floor_names, serial(census, at), state(census, at, names)],
-    })
+    rows.push(row)
   }
 
-  add_bypassed(edit rows, edit bypassed, names.size, names)
-  for floor in diagnosis.skipped_floors(census) {
-    at = rows.find_where(row => row.start is some(start) and start > floor) else rows.size
-    rows.insert(at, Row { start: floor, cells: [names[floor], "-", "skipped"] })
+  rows.extend(boardless[placed..])
+  rows
+}
+
+fn Row.starts_above(self, other: Row) -> Bool {
+  @start is some(own) and other.start is some(floor) and own > floor
+}
+
+// Returns a row for each board and for any opening, in their order on the loop.
+fn loop_rows(census: Census, names: [Text]) -> List<Row> {
+  var rows = List.filled_by(census.boards.size, at => board_row(census, at, names))
+  if census.gap is some(gap) and diagnosis.opening(census) is some(open) {
+    rows.insert(gap, opening_row(open, names))
   }
 
   rows
 }
 
-// Moves the floors below `limit` from `bypassed`, which has the lowest last, to the rows.
-fn add_bypassed(edit rows: List<Row>, edit bypassed: List<Int>, limit: Int, names: [Text]) {
-  while bypassed.last() is some(floor) and floor < limit {
-    rows.push(Row { start: floor, cells: [names[floor], "-", "no board on the loop"] })
-    _ = bypassed.pop()
+// Returns a row for each floor that's bypassed or skipped, from the bottom up.
+fn boardless_rows(census: Census, names: [Text]) -> List<Row> {
+  bypassed = diagnosis.bypassed_floors(census).map(floor => (floor, "no board on the loop"))
+  skipped = diagnosis.skipped_floors(census).map(floor => (Int(floor), "skipped"))
+  (bypassed + skipped).sorted()
+    .map(((floor, reason)) => Row { start: floor, cells: [names[floor], "-", reason] })
+}
+
+fn board_row(census: Census, at: Size, names: [Text]) -> Row {
+  span = diagnosis.whereabouts(census, at)
+  Row {
+    start: span?.low,
+    cells: [one_of(span, census.skips, names), serial(census, at), state(census, at, names)],
   }
 }
 
